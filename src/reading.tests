@@ -1,0 +1,60 @@
+const header = "status,age,last_ok\n"
+
+test "each kind of record is read" {
+  expect parse_records(header + "failed,12.5,\nrunning,0,\nfound_dead,30,20\nfound_dead,1e3,0\n")
+    == [
+      :failed(12.5),
+      :running(0.0),
+      :found_dead(Window { last_ok: 20.0, found: 30.0 }),
+      :found_dead(Window { last_ok: 0.0, found: 1000.0 }),
+    ]
+}
+
+test "a spreadsheet's export is read" {
+  text = "\u{feff}Pump, Age ,Status\r\n\"P1, north\", 7 , Failed\r\n,,\r\n\r\nP2,9,RUNNING"
+  expect parse_records(text) == [:failed(7.0), :running(9.0)]
+}
+
+test "equal rows are separate parts" {
+  expect parse_records(header + "failed,5,\nfailed,5,\n") == [:failed(5.0), :failed(5.0)]
+}
+
+test "a bad row is refused with its line" {
+  cases: List<(Text, Problem)> = [
+    ("broken,5,", :bad_status),
+    (",5,", :bad_status),
+    ("failed,,", :bad_age),
+    ("running,-1,", :bad_age),
+    ("running,nan,", :bad_age),
+    ("failed,1e999,", :bad_age),
+    ("failed,0,", :failed_at_zero),
+    ("found_dead,0,0", :failed_at_zero),
+    ("found_dead,5,", :bad_last_ok),
+    ("found_dead,5,-1", :bad_last_ok),
+    ("found_dead,5,5", :last_ok_too_late),
+    ("found_dead,5,6", :last_ok_too_late),
+    ("failed,5,4", :unexpected_last_ok),
+    ("running,5,4", :unexpected_last_ok),
+  ]
+
+  for (row, expected) in cases {
+    expect parse_records("{header}failed,1,\n{row}\n") fails BadRow { line: 3, problem: expected }
+  }
+}
+
+test "a file without the header is refused" {
+  expect parse_records(each("", "failed,5\n", "status,hours\n")) fails BadRow {
+    line: 1,
+    problem: :missing_column,
+  }
+}
+
+test "every record that's written is read back once, in order" (records: List<Record>) {
+  rows = records.map(record => match record {
+    :failed(age) => "failed,{age},\n"
+    :found_dead(window) => "found_dead,{window.found},{window.last_ok}\n"
+    :running(age) => "running,{age},\n"
+  })
+
+  expect parse_records(header + rows.join("")) == records
+}

@@ -1,0 +1,42 @@
+// What's known about each part's life, and the same facts sorted by kind for the statistics.
+
+// Ages are in any one unit, such as hours or cycles.
+pub type Age = F64 where 0.0 <= it <= F64.max_value()
+pub type FailureAge = F64 where 0.0 < it <= F64.max_value()
+
+// The part was working at the age `last_ok`, and had failed by the age `found`.
+pub data Window { last_ok: Age, found: FailureAge } where last_ok < found
+
+pub type Record = failed(FailureAge) | found_dead(Window) | running(Age)
+
+pub type Fleet {
+  pub readonly failed: List<FailureAge>,
+  pub readonly found_dead: List<Window>,
+  pub readonly running: List<Age>,
+}
+
+pub fn Fleet.of(records: [Record]) -> Fleet {
+  // Each record is counted exactly once, and as its own kind.
+  claim result.size() == records.size
+  claim result.failed.size == records.count(record => record is :failed(_))
+  claim result.found_dead.size == records.count(record => record is :found_dead(_))
+  claim result.running.size == records.count(record => record is :running(_))
+
+  // A part that's still running is never a failure.
+  claim result.failure_count() == records.count(record => record is not :running(_))
+
+  var failed = List<FailureAge>(), found_dead = List<Window>(), running = List<Age>()
+  for record in records {
+    match record {
+      :failed(age) => failed.push(age)
+      :found_dead(window) => found_dead.push(window)
+      :running(age) => running.push(age)
+    }
+  }
+
+  Fleet { failed, found_dead, running }
+}
+
+pub fn Fleet.failure_count(self) -> Int { @failed.size + @found_dead.size }
+
+pub fn Fleet.size(self) -> Int { @failure_count() + @running.size }
