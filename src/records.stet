@@ -40,3 +40,10 @@ pub fn Fleet.of(records: [Record]) -> Fleet {
 pub fn Fleet.failure_count(self) -> Int { @failed.size + @found_dead.size }
 
 pub fn Fleet.size(self) -> Int { @failure_count() + @running.size }
+
+// The age up to which each part is known to have worked.
+pub fn Fleet.ages_reached(self) -> List<F64> {
+  @failed.map(age => F64(age))
+    + @found_dead.map(window => F64(window.last_ok))
+    + @running.map(age => F64(age))
+}
