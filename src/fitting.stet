@@ -1,18 +1,63 @@
 // Fits the lifetime models by maximum likelihood, or says why there's no fit.
 import ./likelihood { Fit, Sample }
 import ./records { Fleet }
+import ./roots
+
+// Luck alone takes the likelihood-ratio statistic above this one time in 20. It's the 95th
+// percentile of chi-squared with one degree of freedom.
+pub const evidence_needed = 3.841458820694124
+
+// Below e^-14, survival is level over any ages that a float can hold, to within 0.2%. Above e^100,
+// it would drop from 1 to 0 between two neighboring floats.
+const min_log_shape = -14.0
+const max_log_shape = 100.0
 
 pub type NoFit = no_failures | never_seen_working
 
-pub data Fits { constant: Fit }
+pub type WeibullFit =
+  | fitted(Fit)
+  | one_failure_age    // All could have failed at one age, so no shape is too steep.
+  | no_later_failures  // Older parts were found dead no more often, so no shape is too flat.
+
+pub type Model = constant | weibull
+
+pub data Fits { constant: Fit, weibull: WeibullFit }
 
 pub fn fit(fleet: Fleet) -> Fits {
   claim (fails NoFit.no_failures) == (fleet.failure_count() == 0)
+  claim if succeeds { result.constant.life.shape == 1.0 }
 
   if fleet.failure_count() == 0 { fail NoFit.no_failures }
   oldest = fleet.ages_reached().max() else panic("a failure is a record")
   if oldest == 0.0 { fail NoFit.never_seen_working }
 
   sample = Sample.of(fleet, oldest)
-  Fits { constant: sample.fit_with_shape(1.0) }
+  is_one_age = fleet.ages_failed_by().all(age => age >= oldest)
+  Fits {
+    constant: sample.fit_with_shape(1.0),
+    weibull: if is_one_age { :one_failure_age } else { fit_weibull(sample) },
+  }
+}
+
+// Some part has to have outlived a failure, or the likelihood rises with the shape forever.
+fn fit_weibull(sample: Sample) -> WeibullFit {
+  if sample.slope(min_log_shape.exp()) <= 0.0 { return :no_later_failures }
+
+  log_shape = roots.find_zero(min_log_shape, 0.0, max_log_shape, x => sample.slope(x.exp()))
+    else panic("a steep enough shape can't explain a part that outlived a failure")
+
+  :fitted(sample.fit_with_shape(log_shape.exp()))
+}
+
+// The likelihood-ratio statistic, which measures how much better than constant risk a fit is.
+pub fn Fits.evidence_for(self, weibull: Fit) -> F64 {
+  2.0 * (weibull.log_likelihood - @constant.log_likelihood)
+}
+
+// Risk is taken to be constant unless the records show otherwise.
+pub fn Fits.chosen(self) -> (Model, Fit) {
+  match @weibull {
+    :fitted(weibull) if @evidence_for(weibull) > evidence_needed => (:weibull, weibull)
+    else => (:constant, @constant)
+  }
 }

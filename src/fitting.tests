@@ -1,5 +1,5 @@
 import ./records { Record }
-import ./samples { Small, failed, found_dead, running, small_records }
+import ./samples { Small, Watch, failed, found_dead, running, small_records }
 
 // The textbook formula, with none of the program's code.
 fn plain_log_likelihood(records: [Record], shape: F64, scale: F64) -> F64 {
@@ -48,4 +48,87 @@ test "no other constant risk makes the records likelier" (smalls: List<Small>) {
   for factor in [0.5, 0.9999, 1.0001, 2.0] {
     expect plain_log_likelihood(records, 1.0, life.scale() * factor) < log_likelihood
   }
+}
+
+fn weibull_of(fleet: Fleet) -> Fit {
+  :fitted(weibull) = fit(fleet).weibull else panic("these records have a Weibull fit")
+  weibull
+}
+
+test "the published Weibull fits are matched" {
+  bearings = weibull_of(samples.bearings())
+  expect bearings.life.shape.is_near(2.102, 0.0005) and bearings.life.scale().is_near(81.88, 0.005)
+
+  remissions = weibull_of(samples.remissions())
+  expect remissions.life.shape.is_near(1.354, 0.0005)
+  expect remissions.life.scale().is_near(33.765, 0.0005)
+}
+
+test "the Weibull fit is chosen only if it's clearly better" {
+  expect fit(samples.bearings()).chosen().0 == :weibull
+  expect fit(samples.remissions()).chosen().0 == :constant
+}
+
+test "a known life is recovered, however the parts were watched" {
+  shape = each(0.6, 1.0, 3.0)
+  life = weibull_of(samples.simulated(1, 3000, shape, each(Watch.all))).life
+  expect (life.shape / shape).is_near(1.0, 0.15) and life.scale().is_near(100.0, 10.0)
+}
+
+test "no other Weibull life makes the records likelier" (smalls: List<Small>) {
+  records = small_records(smalls)
+  fits = fit(Fleet.of(records)) catch _ { return }
+  :fitted(Fit { life, log_likelihood }) = fits.weibull else return
+  expect log_likelihood.is_near(plain_log_likelihood(records, life.shape, life.scale()), 1e-8)
+  expect log_likelihood >= fits.constant.log_likelihood - 1e-9
+  for shape_factor in [0.5, 0.999, 1.0, 1.001, 2.0] {
+    for scale_factor in [0.5, 0.999, 1.0, 1.001, 2.0] {
+      other = plain_log_likelihood(records, life.shape * shape_factor, life.scale() * scale_factor)
+      expect other <= log_likelihood + 1e-9
+    }
+  }
+}
+
+test "there's no Weibull fit if all could have failed at one age" {
+  records = each(
+    failed([5.0]),
+    failed([5.0, 5.0]) + running([2.0, 5.0]),
+    found_dead([(2.0, 6.0), (4.0, 9.0)]) + running([3.0]),
+    found_dead([(0.0, 5.0)]) + running([5.0]),
+  )
+
+  expect fit(Fleet.of(records)).weibull is :one_failure_age
+}
+
+test "there's no Weibull fit if older parts were found dead no more often" {
+  records = each(
+    found_dead([(0.0, 5.0)]) + running([9.0]),
+    found_dead([(0.0, 5.0), (0.0, 9.0)]) + running([5.0, 9.0]),
+  )
+
+  expect fit(Fleet.of(records)).weibull is :no_later_failures
+}
+
+test "the unit of age doesn't matter" {
+  unit = each(1e-300, 1e-3, 1e300)
+  in_units = weibull_of(
+    Fleet.of(failed([2.0 * unit]) + found_dead([(3.0 * unit, 5.0 * unit)]) + running([4.0 * unit]))
+  )
+
+  plain = weibull_of(Fleet.of(failed([2.0]) + found_dead([(3.0, 5.0)]) + running([4.0])))
+  expect in_units.life.shape.is_near(plain.life.shape, 1e-9)
+  expect (in_units.life.scale() / unit).is_near(plain.life.scale(), 1e-9)
+}
+
+test "a very narrow window acts as an exact age" {
+  others = failed([40.0, 170.0]) + running([90.0])
+  narrow = weibull_of(Fleet.of(others + found_dead([(100.0, 100.0.nextafter(200.0))])))
+  exact = weibull_of(Fleet.of(others + failed([100.0])))
+  expect narrow.life.shape.is_near(exact.life.shape, 1e-9)
+}
+
+test "any ages at all give a finite fit or a reason" (records: List<Record>) {
+  fits = fit(Fleet.of(records)) catch _ { return }
+  expect fits.constant.log_likelihood.is_finite()
+  if fits.weibull is :fitted(weibull) { expect weibull.log_likelihood.is_finite() }
 }

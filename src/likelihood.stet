@@ -97,3 +97,16 @@ pub fn Sample.fit_with_shape(self, shape: F64) -> Fit {
 
   Fit { life, log_likelihood: log_risks + log_chances - reached_hazard }
 }
+
+// Returns how fast the best log-likelihood for a shape rises with that shape. It's concave in the
+// shape, so this slope only falls, and is 0 at the likeliest shape.
+pub fn Sample.slope(self, shape: F64) -> F64 {
+  Solution { life, log_window_hazards, .. } = @solve(shape)
+  weights = over_expm1(log_window_hazards.map(log_hazard => log_hazard.exp()))
+  narrowness = over_expm1(@windows.map(window => shape * window.width))
+  window_slopes = List.filled_by(@windows.size, i => @windows[i].end + narrowness[i] / shape)
+
+  from_failed = math.sum_of(@failed, age => age + 1.0 / shape)
+  from_reached = math.sum_of(@reached, age => age * (life.log_anchor_hazard + shape * age).exp())
+  from_failed + math.dot(weights, window_slopes) - from_reached
+}

@@ -47,3 +47,8 @@ pub fn Fleet.ages_reached(self) -> List<F64> {
     + @found_dead.map(window => F64(window.last_ok))
     + @running.map(age => F64(age))
 }
+
+// The age by which each failure is known to have happened.
+pub fn Fleet.ages_failed_by(self) -> List<F64> {
+  @failed.map(age => F64(age)) + @found_dead.map(window => F64(window.found))
+}

@@ -1,4 +1,5 @@
 // Records for the tests of several modules.
+import random
 import ./records { Age, FailureAge, Fleet, Record, Window }
 
 pub fn failed(ages: [F64]) -> List<Record> { ages.map(age => Record.failed(FailureAge(age))) }
@@ -27,4 +28,48 @@ pub fn small_records(smalls: [Small]) -> List<Record> {
     :window(start, width) => found_dead([(F64(start), F64(start + width + 1))])
     :survivor(age) => running([F64(age)])
   })
+}
+
+// Lieblein and Zelen's ball bearings (1956), in millions of revolutions.
+pub fn bearings() -> Fleet {
+  Fleet.of(failed([
+    17.88, 28.92, 33.0, 41.52, 42.12, 45.6, 48.48, 51.84, 51.96, 54.12, 55.56, 67.8, 68.64, 68.64,
+    68.88, 84.12, 93.12, 98.64, 105.12, 105.84, 127.92, 128.04, 173.4,
+  ]))
+}
+
+pub fn weibull_life(edit rng: random.Rng, shape: F64, scale: F64) -> F64 {
+  scale * (-(1.0 - rng.float()).ln()).pow(1.0 / shape)
+}
+
+// How a simulated part is watched: all the time, at every 20 units of age, or just once.
+pub type Watch = closely | at_inspections | once
+
+// Returns what would be recorded of a part that lasts for `life`, at a random age up to 150.
+pub fn observe(edit rng: random.Rng, life: F64, watch: Watch) -> Record {
+  now = 150.0 * (1.0 - rng.float())
+  match watch {
+    :closely => if life <= now { :failed(FailureAge(life)) } else { :running(Age(now)) }
+    :at_inspections => {
+      last_ok = (min(life, now) / 20.0).floor() * 20.0
+      found = last_ok + 20.0
+      if found <= now { :found_dead(Window { last_ok, found }) } else { :running(Age(last_ok)) }
+    }
+    :once => if life <= now {
+      :found_dead(Window { last_ok: 0.0, found: now })
+    } else {
+      :running(Age(now))
+    }
+  }
+}
+
+// Parts with a Weibull life whose scale is 100.
+pub fn simulated(seed: Int, count: Size, shape: F64, watch: Watch) -> Fleet {
+  var rng = random.new(seed), records = List<Record>()
+  for _ in 0..count {
+    life = weibull_life(edit rng, shape, 100.0)
+    records.push(observe(edit rng, life, watch))
+  }
+
+  Fleet.of(records)
 }
