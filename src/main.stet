@@ -4,8 +4,8 @@
 import cli
 import csv
 import io
+import ./analysis
 import ./reading
-import ./records { Fleet }
 import ./report
 
 // Fits lifetimes to parts' ages. FILE is a CSV with the columns status (failed, running or
@@ -29,7 +29,7 @@ fn main() -> u8 {
     }
   }
 
-  io.write_stdout(report.counts(Fleet.of(records))) catch e {
+  io.write_stdout(report.render(analysis.analyze(records))) catch e {
     return io.report(3, "lifetime: the output is incomplete: {e}")
   }
 

@@ -1,8 +1,77 @@
 // Words the results for a maintenance planner.
+import unicode
+import ./analysis { Analysis }
+import ./figures { estimate }
+import ./fitting { Fits, Model, NoFit }
+import ./likelihood { Fit }
 import ./records { Fleet }
 
-pub fn counts(fleet: Fleet) -> Text {
+pub fn render(analysis: Analysis) -> Text {
+  var sections: List<Text> = [counts(analysis.fleet)]
+  match analysis.outcome {
+    :unfitted(reason) => sections.push(no_fit(reason))
+    :fitted(findings) => sections += [fit_table(findings.fits), model_choice(findings.fits)]
+  }
+
+  sections.join("\n")
+}
+
+fn counts(fleet: Fleet) -> Text {
   total = fleet.size().with_noun("record", "records")
   failures = "{fleet.failed.size} failed, {fleet.found_dead.size} found dead"
   "{total}: {failures}, {fleet.running.size} still running\n"
+}
+
+table no_fit(reason: NoFit) -> Str {
+  :no_failures        => "No fit: no part has failed, so there's no lifetime to estimate.\n"
+  :never_seen_working => "No fit: no part was ever seen working at an age above 0.\n"
+}
+
+table heading(model: Model) -> Str {
+  :constant => "Constant risk"
+  :weibull  => "Weibull"
+}
+
+fn fit_row(model: Model, fit: Fit) -> List<Text> {
+  life = fit.life
+  [
+    heading(model),
+    estimate(life.shape),
+    estimate(life.scale()),
+    estimate(life.median()),
+    estimate(life.mean()),
+    fit.log_likelihood.to_fixed(2),
+  ]
+}
+
+fn fit_table(fits: Fits) -> Text {
+  var rows: List<List<Text>> = [
+    ["Model", "Shape", "Scale", "Median life", "Mean life", "Log-likelihood"],
+    fit_row(:constant, fits.constant),
+  ]
+
+  if fits.weibull is :fitted(weibull) { rows.push(fit_row(:weibull, weibull)) }
+  unicode.format_table(rows, [:left, :right, :right, :right, :right, :right])
+}
+
+fn model_choice(fits: Fits) -> Text {
+  match fits.weibull {
+    :one_failure_age => no_weibull("all the parts could be failing at one and the same age")
+    :no_later_failures => no_weibull("older parts were found dead no more often than younger ones")
+    :fitted(weibull) => {
+      trend = if weibull.life.shape > 1.0 { "rises" } else { "falls" }
+      choice = match fits.chosen().0 {
+        :weibull => "Risk {trend} with age, so the Weibull model is used."
+        :constant => "The records don't show that risk changes with age, so constant risk is used."
+      }
+
+      evidence = fits.evidence_for(weibull).to_fixed(2)
+      needed = fitting.evidence_needed.to_fixed(2)
+      "{choice}\nThe evidence for a change is {evidence}, and over {needed} is taken as real.\n"
+    }
+  }
+}
+
+fn no_weibull(reason: Str) -> Text {
+  "No Weibull fit: {reason}.\nConstant risk is used instead.\n"
 }
