@@ -1,0 +1,123 @@
+// The survival curve that the records give with no model: Turnbull's estimate, which is the
+// Kaplan-Meier curve when no part was found dead.
+//
+// The likeliest curve drops only within *stretches* of age, where records overlap most. Below,
+// `survival[i]` is the share that's alive on entering stretch i, so it runs from 1 down to 0.
+import ./records { Fleet }
+
+// The search ends when a round moves no share by more than this.
+const tolerance = 1e-10
+
+// The share of parts that survive to an age.
+pub data Point { age: F64, survival: F64 }
+
+// An exact failure's stretch is a single age. The last stretch may never end.
+data Stretch { from: F64, to: F64 }
+
+// The stretches `first..end`, in which a record's part failed, or has yet to.
+data Span { first: Int, end: Int, is_running: Bool }
+
+// At one age, an exact failure is inside a window that ends there, and outside one that starts
+// there. So that's the order of these cases.
+type Side = at | through | after
+data Edge { age: F64, side: Side, record: Int }
+
+fn sorted_edges(fleet: Fleet) -> List<Edge> {
+  bounds = fleet.failed.map(age => (Side.at, F64(age), F64(age)))
+    + fleet.found_dead.map(window => (Side.after, F64(window.last_ok), F64(window.found)))
+    + fleet.running.map(age => (Side.after, F64(age), F64.infinity()))
+
+  var edges = List<Edge>()
+  for record, (side, from, to) in bounds {
+    edges.push(Edge { age: from.abs(), side, record })  // -0 has to sort as 0.
+    edges.push(Edge { age: to, side: :through, record })
+  }
+
+  edges.sort_by(edge => (edge.age, Int(edge.side)))
+  edges
+}
+
+// A stretch runs from the start of one record's range to the end of one, with no edge between.
+fn stretches_and_spans(fleet: Fleet) -> (List<Stretch>, List<Span>) {
+  var stretches = List<Stretch>(), start: F64? = none
+  var spans = List.filled(fleet.size(), Span { first: 0, end: 0, is_running: false })
+  for edge in sorted_edges(fleet) {
+    edit span = spans[edge.record]
+    if edge.side is :through {
+      if start.take() is some(from) { stretches.push(Stretch { from, to: edge.age }) }
+      span.end = stretches.size
+      span.is_running = not edge.age.is_finite()
+    } else {
+      start = edge.age
+      span.first = stretches.size
+    }
+  }
+
+  (stretches, spans)
+}
+
+fn Span.chance(self, survival: [F64]) -> F64 { survival[@first] - survival[@end] }
+
+// One round of expectation-maximization. It shares each failure among its stretches as the current
+// curve would, and then takes the Kaplan-Meier curve of those shares.
+fn reshared(spans: [Span], survival: [F64]) -> List<F64> {
+  count = survival.size - 1
+  var weight_changes = List.filled(count + 1, 0.0), leaving = List.filled(count + 1, 0.0)
+  for span in spans {
+    if span.is_running {
+      leaving[span.first] += 1.0
+    } else {
+      weight_changes[span.first] += 1.0 / span.chance(survival)
+      weight_changes[span.end] -= 1.0 / span.chance(survival)
+    }
+  }
+
+  var failures = List<F64>(), weight = 0.0
+  for i in 0..count {
+    weight += weight_changes[i]
+    failures.push(weight * (survival[i] - survival[i + 1]))
+  }
+
+  // A running part is among those that outlast a stretch, but never among the failures.
+  var outlasting = List.filled(count, 0.0)
+  for i in reverse 1..count { outlasting[i - 1] = outlasting[i] + failures[i] + leaving[i] }
+
+  var next: List<F64> = [1.0]
+  for i in 0..count - 1 {
+    next.push(next[i] * (outlasting[i] / (outlasting[i] + failures[i])))
+  }
+
+  next.push(0.0)
+  next
+}
+
+fn likeliest_survival(spans: [Span], count: Int) -> List<F64> {
+  var survival = List.filled_by(count + 1, i => F64(count - i) / F64(count))
+  loop {
+    next = reshared(spans, survival)
+    is_settled = every i in 0..count { next[i].is_near(survival[i], tolerance) }
+    survival = next
+    if is_settled { return survival }
+  }
+}
+
+// Returns the curve at each end of each stretch, in order. Inside a stretch the records don't fix
+// it. An exact failure has two points at its age, for just before and just after.
+pub fn curve(fleet: Fleet) -> List<Point> {
+  require fleet.size() > 0
+
+  (stretches, spans) = stretches_and_spans(fleet)
+  survival = likeliest_survival(spans, stretches.size)
+  var points = List<Point>()
+  for i, stretch in stretches {
+    if stretch.from > 0.0 {
+      points.push(Point { age: stretch.from, survival: survival[i] })
+    }
+
+    if stretch.to.is_finite() {
+      points.push(Point { age: stretch.to, survival: survival[i + 1] })
+    }
+  }
+
+  points
+}
