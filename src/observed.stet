@@ -3,6 +3,7 @@
 //
 // The likeliest curve drops only within *stretches* of age, where records overlap most. Below,
 // `survival[i]` is the share that's alive on entering stretch i, so it runs from 1 down to 0.
+import math
 import ./records { Fleet }
 
 // The search ends when a round moves no share by more than this.
@@ -91,10 +92,65 @@ fn reshared(spans: [Span], survival: [F64]) -> List<F64> {
   next
 }
 
+// Returns the falling sequence that's nearest to the targets, which have these weights.
+fn nearest_falling(targets: [F64], weights: [F64]) -> List<F64> {
+  var pools = List<Pool>()
+  for i, target in targets {
+    var pool = Pool { total: target * weights[i], weight: weights[i], size: 1 }
+    while pools.last() is some(before) and before.mean() < pool.mean() {
+      pool = Pool {
+        total: before.total + pool.total,
+        weight: before.weight + pool.weight,
+        size: before.size + pool.size,
+      }
+
+      _ = pools.pop()
+    }
+
+    pools.push(pool)
+  }
+
+  pools.flat_map(pool => List.filled(pool.size, pool.mean()))
+}
+
+// Neighbors that have to share one value.
+data Pool { total: F64, weight: F64, size: Size }
+
+fn Pool.mean(self) -> F64 { @total / @weight }
+
+// Where Newton's method would move each share, kept in order and between 1 and 0.
+fn newton_target(spans: [Span], survival: [F64]) -> List<F64> {
+  var slopes = List.filled(survival.size, 0.0), weights = List.filled(survival.size, 0.0)
+  for span in spans {
+    pull = 1.0 / span.chance(survival)
+    slopes[span.first] += pull
+    slopes[span.end] -= pull
+    weights[span.first] += pull * pull
+    weights[span.end] += pull * pull
+  }
+
+  last = survival.size - 1
+  targets = List.filled_by(last - 1, i => survival[i + 1] + slopes[i + 1] / weights[i + 1])
+  [1.0] + nearest_falling(targets, weights[1..last]).map(share => share.clamp(0.0, 1.0)) + [0.0]
+}
+
+// One round of the iterative convex minorant method. It goes toward Newton's target, as far as
+// that makes the records likelier. Without it, wide windows take very many rounds to settle.
+fn stepped(spans: [Span], survival: [F64]) -> List<F64> {
+  target = newton_target(spans, survival)
+  for step in [1.0, 0.5, 0.25, 0.125] {
+    next = List.filled_by(survival.size, i => (1.0 - step) * survival[i] + step * target[i])
+    gain = math.sum_of(spans, span => (span.chance(next) / span.chance(survival)).ln())
+    if gain > 0.0 { return next }
+  }
+
+  survival
+}
+
 fn likeliest_survival(spans: [Span], count: Int) -> List<F64> {
   var survival = List.filled_by(count + 1, i => F64(count - i) / F64(count))
   loop {
-    next = reshared(spans, survival)
+    next = reshared(spans, stepped(spans, survival))
     is_settled = every i in 0..count { next[i].is_near(survival[i], tolerance) }
     survival = next
     if is_settled { return survival }

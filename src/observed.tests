@@ -74,3 +74,11 @@ test "for any ages, the curve only falls, from 1 toward 0" (records: List<Record
     last = point
   }
 }
+
+// Sharing out failures alone would take far too many rounds on records like these.
+test "a large fleet's curve is near its true life" {
+  points = curve(samples.simulated(2, 10_000, 2.0, each(samples.Watch.all)))
+  for age in [40.0, 80.0, 120.0] {
+    expect survival_at(points, age).is_near((-(age / 100.0).powi(2)).exp(), 0.05)
+  }
+}
