@@ -1,8 +1,12 @@
 // Everything that the report says, worked out from the records.
 import ./fitting { Fits, NoFit }
+import ./misfit { Verdict }
+import ./observed { Point }
 import ./records { Fleet, Record }
 
-pub data Findings { fits: Fits }
+// The verdict is on the chosen fit.
+pub data Findings { fits: Fits, curve: List<Point>, verdict: Verdict }
+
 pub type Outcome = fitted(Findings) | unfitted(NoFit)
 pub data Analysis { fleet: Fleet, outcome: Outcome }
 
@@ -16,5 +20,7 @@ pub fn analyze(records: [Record]) -> Analysis {
 
   fleet = Fleet.of(records)
   fits = fitting.fit(fleet) catch reason { return Analysis { fleet, outcome: :unfitted(reason) } }
-  Analysis { fleet, outcome: :fitted(Findings { fits }) }
+  life = fits.chosen().1.life
+  findings = Findings { fits, curve: observed.curve(fleet), verdict: misfit.judge(fleet, life) }
+  Analysis { fleet, outcome: :fitted(findings) }
 }

@@ -1,16 +1,25 @@
 // Words the results for a maintenance planner.
 import unicode
-import ./analysis { Analysis }
-import ./figures { estimate }
+import ./analysis { Analysis, Findings }
+import ./figures { estimate, percent }
 import ./fitting { Fits, Model, NoFit }
 import ./likelihood { Fit }
+import ./misfit
+import ./observed { Point }
 import ./records { Fleet }
+
+const max_survival_rows = 10
 
 pub fn render(analysis: Analysis) -> Text {
   var sections: List<Text> = [counts(analysis.fleet)]
   match analysis.outcome {
     :unfitted(reason) => sections.push(no_fit(reason))
-    :fitted(findings) => sections += [fit_table(findings.fits), model_choice(findings.fits)]
+    :fitted(findings) => sections += [
+      fit_table(findings.fits),
+      model_choice(findings.fits),
+      survival_table(findings),
+      fit_check(findings),
+    ]
   }
 
   sections.join("\n")
@@ -74,4 +83,45 @@ fn model_choice(fits: Fits) -> Text {
 
 fn no_weibull(reason: Str) -> Text {
   "No Weibull fit: {reason}.\nConstant risk is used instead.\n"
+}
+
+// Returns the share that's left after each age, thinned evenly to fit the table.
+fn table_points(curve: [Point]) -> List<Point> {
+  var points = curve.reversed()
+  points.dedup_by(point => point.age)
+  points.reverse()
+  rows = min(points.size, max_survival_rows)
+  List.filled_by(rows, row => points[((row + 1) * points.size).ceil_div(rows) - 1])
+}
+
+fn survival_table(findings: Findings) -> Text {
+  var header: List<Text> = ["Age", "Observed", heading(:constant)]
+  var lives = List.filled(1, findings.fits.constant.life)
+  if findings.fits.weibull is :fitted(weibull) {
+    header.push(heading(:weibull))
+    lives.push(weibull.life)
+  }
+
+  var rows: List<List<Text>> = [header]
+  for point in table_points(findings.curve) {
+    fitted = lives.map(life => percent(life.survival(point.age)))
+    rows.push(["{point.age}", percent(point.survival)] + fitted)
+  }
+
+  "Share of parts surviving\n" + unicode.format_table(rows, [:right, :right, :right, :right])
+}
+
+fn fit_check(findings: Findings) -> Text {
+  verdict: Text = match findings.verdict {
+    :consistent => "passed. The records differ from the model no more than luck would explain."
+    :poor => "POOR. The records differ from the model more than luck would explain."
+    :too_few_failures => "too few failures to judge, which takes {misfit.failures_needed}."
+  }
+
+  life = findings.fits.chosen().1.life
+  worst = findings.curve.max_by(point => (point.survival - life.survival(point.age)).abs())
+    else panic("a failure puts a point on the curve")
+
+  shares = "{percent(worst.survival)} observed, {percent(life.survival(worst.age))} fitted"
+  "Fit check: {verdict}\nThe widest gap is around age {worst.age}: {shares}.\n"
 }

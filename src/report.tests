@@ -41,3 +41,27 @@ test "any records give a report with no NaN or infinity in it" (records: List<Re
   text = report_on(records).lower_ascii()
   expect not text.contains("nan") and not text.contains("inf")
 }
+
+test "the fits are set beside the observed survival" {
+  // The mean life is 60 / 2, so constant risk leaves e^(-age / 30).
+  expect report_on(failed([20.0, 20.0]) + running([5.0, 15.0])).contains("""
+    Share of parts surviving
+    Age  Observed  Constant risk
+     20      0.0%          51.3%
+
+    Fit check: too few failures to judge, which takes 15.
+    The widest gap is around age 20: 0.0% observed, 51.3% fitted.
+
+    """)
+}
+
+test "a long curve is thinned to ten rows, which end with its last" {
+  curve = List.filled_by(25, i => Point { age: F64(i + 1), survival: 0.5 })
+  expect table_points(curve).map(point => point.age)
+    == [3.0, 5.0, 8.0, 10.0, 13.0, 15.0, 18.0, 20.0, 23.0, 25.0]
+}
+
+test "the fit check gives its verdict" {
+  expect report_on(failed(samples.bearings().ages_reached())).contains("Fit check: passed.")
+  expect report_on(failed(List.filled(15, 5.0))).contains("Fit check: POOR.")
+}
