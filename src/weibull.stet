@@ -13,9 +13,11 @@ pub fn log_ratio(a: F64, b: F64) -> F64 {
   if F64.smallest_normal() <= ratio <= F64.max_value() { ratio.ln() } else { a.ln() - b.ln() }
 }
 
-pub fn Life.hazard(self, age: F64) -> F64 {
-  (@log_anchor_hazard + @shape * log_ratio(age, @anchor_age)).exp()
+pub fn Life.log_hazard(self, age: F64) -> F64 {
+  @log_anchor_hazard + @shape * log_ratio(age, @anchor_age)
 }
+
+pub fn Life.hazard(self, age: F64) -> F64 { @log_hazard(age).exp() }
 
 pub fn Life.survival(self, age: F64) -> F64 { (-@hazard(age)).exp() }
 

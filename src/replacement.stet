@@ -1,0 +1,112 @@
+// Decides between replacing parts at a set age and running them to failure.
+//
+// Under a schedule, a part is replaced when it fails or reaches the age, whichever is first. Over
+// many parts, its cost rate is the mean cost of a replacement divided by the mean time in service.
+import ./figures
+import ./libm { failure_chances }
+import ./roots
+import ./weibull { Life }
+
+// A smaller saving than this counts as a tie, which isn't worth keeping a schedule for.
+pub const min_saving = 0.001
+
+// A schedule can't save more than the share of parts that reach its age. After this much hazard,
+// that's far below `min_saving`.
+const max_hazard = 10.0
+
+// How much dearer than the best age a rounder one may be.
+const rounding_allowance = 1.0001
+
+pub type Cost = F64 where 0.0 < it <= F64.max_value()
+
+// Each is the whole cost of one replacement.
+pub data Costs { planned: Cost, emergency: Cost }
+
+pub data Schedule {
+  age: F64,
+  cost_rate: F64,
+  relative_cost: F64,  // as a share of the cost of running to failure
+  failure_share: F64,  // the share of parts that fail before the age
+}
+
+pub type Reason = risk_not_rising | planned_not_cheaper | saving_too_small
+
+pub type Advice =
+  | replace(Schedule)
+  | run_to_failure(Reason)
+  | out_of_range  // The best age, or the ratio of the costs, is beyond what a float can hold.
+
+pub fn run_to_failure_rate(life: Life, costs: Costs) -> F64 { costs.emergency / life.mean() }
+
+// The mean time in service, as a share of the age at which `hazard` has built up. This is the
+// series for the incomplete gamma function, whose terms are all positive.
+fn service_share(shape: F64, hazard: F64) -> F64 {
+  var total = 0.0, term = 1.0, n = 0.0
+  while term > total * F64.epsilon() {
+    total += term
+    n += 1.0
+    term *= hazard / (1.0 / shape + n)
+  }
+
+  total * (-hazard).exp()
+}
+
+fn price(life: Life, costs: Costs, age: F64, log_hazard: F64) -> Schedule {
+  hazard = log_hazard.exp()
+  failure_share = failure_chances([hazard])[0]
+  cost = costs.planned + (costs.emergency - costs.planned) * failure_share
+  service = service_share(life.shape, hazard)
+
+  // Both ratios have no unit, so the decision is the same in any units.
+  service_per_mean = (log_hazard / life.shape).exp() * service / life.mean_per_scale()
+  relative_cost = cost / costs.emergency / service_per_mean
+  Schedule { age, cost_rate: cost / (age * service), relative_cost, failure_share }
+}
+
+// Positive while replacing later would be cheaper. If risk rises with age, this only falls.
+fn gain_from_waiting(shape: F64, costs: Costs, hazard: F64) -> F64 {
+  wear = shape * hazard * service_share(shape, hazard) - failure_chances([hazard])[0]
+  costs.planned / (costs.emergency - costs.planned) - wear
+}
+
+// Returns the roundest schedule that's about as cheap as the best. It's priced as it will be shown,
+// since a steep life can have most of its failures within a rounding of the best age.
+fn best_schedule(life: Life, costs: Costs) -> Schedule? {
+  log_hazard = try roots.find_zero(F64.smallest_normal().ln(), 0.0, max_hazard.ln(), log_hazard => {
+    gain_from_waiting(life.shape, costs, log_hazard.exp())
+  })
+
+  best = price(life, costs, life.age_at(log_hazard.exp()), log_hazard)
+  if not (F64.smallest_normal() <= best.age <= F64.max_value()) { return none }
+
+  // This keeps the error in the best age's last digits on the early side.
+  latest = best.age * (1.0 - 1e-12)
+  for digit_count in 3..=17 {
+    age = figures.rounded(latest, digit_count, :down)
+    schedule = price(life, costs, age, life.log_hazard(age))
+    if schedule.relative_cost <= best.relative_cost * rounding_allowance { return schedule }
+  }
+
+  none
+}
+
+pub fn advise(life: Life, costs: Costs) -> Advice {
+  // Level or falling risk always means running to failure, and that reason is given only then.
+  claim (result is :run_to_failure(:risk_not_rising)) == not (life.shape > 1.0)
+
+  // A schedule never swaps a breakdown for dearer work, and is priced below running to failure.
+  claim if result is :replace(schedule) {
+    costs.planned < costs.emergency and schedule.relative_cost < 1.0
+  }
+
+  is_rising = life.shape > 1.0
+  if not is_rising { return :run_to_failure(:risk_not_rising) }
+  if costs.planned >= costs.emergency { return :run_to_failure(:planned_not_cheaper) }
+  if gain_from_waiting(life.shape, costs, max_hazard) >= 0.0 {
+    return :run_to_failure(:saving_too_small)
+  }
+
+  schedule = best_schedule(life, costs) else return :out_of_range
+  if schedule.relative_cost <= 1.0 - min_saving { return :replace(schedule) }
+  :run_to_failure(:saving_too_small)
+}

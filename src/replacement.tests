@@ -1,0 +1,69 @@
+const usual_costs = Costs { planned: 1.0, emergency: 5.0 }
+
+fn life_of(shape: F64, scale: F64) -> Life {
+  Life { shape, anchor_age: scale, log_anchor_hazard: 0.0 }
+}
+
+// The cost rate at each of many ages, by adding up survival in small steps. The last age is so late
+// that it stands for running to failure.
+fn plain_rates(shape: F64, costs: Costs, last_age: F64) -> List<F64> {
+  steps = 4000
+  step = last_age / F64(steps)
+  var service = 0.0, rates = List<F64>()
+  for i in 0..steps {
+    service += step * (-((F64(i) + 0.5) * step / 100.0).pow(shape)).exp()
+    surviving = (-(F64(i + 1) * step / 100.0).pow(shape)).exp()
+    rates.push((costs.planned * surviving + costs.emergency * (1.0 - surviving)) / service)
+  }
+
+  rates
+}
+
+test "the advice is as cheap as any age that a plain search finds" {
+  shape = each(0.8, 1.0, 1.05, 1.3, 2.0, 3.5, 10.0)
+  costs = Costs { planned: each(1.0, 10.0, 50.0, 90.0, 100.0, 150.0), emergency: 100.0 }
+  life = life_of(shape, 100.0)
+  rates = plain_rates(shape, costs, 100.0 * 25.0.pow(1.0 / shape))
+  waiting = rates.last() else panic("there are rates")
+  cheapest = rates.min() else panic("there are rates")
+  expect (run_to_failure_rate(life, costs) / waiting).is_near(1.0, 1e-4)
+  if advise(life, costs) is :replace(schedule) {
+    actual = plain_rates(shape, costs, schedule.age).last() else panic("there are rates")
+    expect actual < waiting and actual <= cheapest * 1.0002
+    expect (schedule.cost_rate / actual).is_near(1.0, 1e-6)
+    expect schedule.relative_cost.is_near(actual / waiting, 1e-4)
+    expect schedule.failure_share.is_near(1.0 - (-(schedule.age / 100.0).pow(shape)).exp(), 1e-12)
+  } else {
+    expect advise(life, costs) is :run_to_failure(_) and cheapest >= waiting * 0.9989
+  }
+}
+
+test "the best age is given as a round number" {
+  // The exact optimum is 493.05.
+  expect advise(life_of(2.5, 1000.0), usual_costs) is :replace(schedule) and schedule.age == 493.0
+}
+
+test "each reason to run to failure is given" {
+  expect advise(life_of(each(0.5, 1.0), 9.0), usual_costs) == :run_to_failure(:risk_not_rising)
+  expect advise(life_of(1.01, 9.0), usual_costs) == :run_to_failure(:saving_too_small)
+  expect advise(life_of(4.0, 9.0), Costs { planned: 5.0, emergency: 5.0 })
+    == :run_to_failure(:planned_not_cheaper)
+}
+
+test "a very steep life is replaced before it fails" {
+  :replace(schedule) = advise(life_of(each(1e4, 1e9, 1e16), 1000.0), usual_costs)
+    else panic("a schedule saves four fifths")
+
+  expect 990.0 < schedule.age < 1000.0 and schedule.failure_share < 0.001
+}
+
+test "an age that a float can't hold isn't recommended" {
+  expect advise(life_of(2.0, 1.0), Costs { planned: 1e-300, emergency: 1e300 }) == :out_of_range
+  expect advise(life_of(2.0, 1e-300), Costs { planned: 1e-100, emergency: 1.0 }) == :out_of_range
+}
+
+test "any schedule has a real age" (shape: Cost, scale: Cost, costs: Costs) {
+  if advise(life_of(shape, scale), costs) is :replace(schedule) {
+    expect 0.0 < schedule.age <= F64.max_value() and 0.0 <= schedule.failure_share < 1.0
+  }
+}
