@@ -3,14 +3,17 @@ import ./fitting { Fits, NoFit }
 import ./misfit { Verdict }
 import ./observed { Point }
 import ./records { Fleet, Record }
+import ./replacement { Advice, Costs }
 
-// The verdict is on the chosen fit.
-pub data Findings { fits: Fits, curve: List<Point>, verdict: Verdict }
+pub data Decision { advice: Advice, run_to_failure_rate: F64 }
+
+// The verdict and the decision are for the chosen fit.
+pub data Findings { fits: Fits, curve: List<Point>, verdict: Verdict, decision: Decision? }
 
 pub type Outcome = fitted(Findings) | unfitted(NoFit)
 pub data Analysis { fleet: Fleet, outcome: Outcome }
 
-pub fn analyze(records: [Record]) -> Analysis {
+pub fn analyze(records: [Record], costs: Costs?) -> Analysis {
   // Each record is counted once, and a running part isn't a failure.
   claim result.fleet.size() == records.size
   claim result.fleet.failure_count() == records.count(record => record is not :running(_))
@@ -18,9 +21,25 @@ pub fn analyze(records: [Record]) -> Analysis {
   // Without failures there's no fit, and that reason is never given otherwise.
   claim (result.outcome is :unfitted(:no_failures)) == records.all(record => record is :running(_))
 
+  // A fit comes with a decision exactly when costs are given.
+  claim if result.outcome is :fitted(findings) { (findings.decision is none) == (costs is none) }
+
+  // A schedule is recommended only if the Weibull fit in the report has risk that rises with age.
+  claim if result.outcome is :fitted(findings) and findings.decision is some(decision) {
+    if decision.advice is :replace(_) {
+      findings.fits.weibull is :fitted(weibull) and weibull.life.shape > 1.0
+    }
+  }
+
   fleet = Fleet.of(records)
   fits = fitting.fit(fleet) catch reason { return Analysis { fleet, outcome: :unfitted(reason) } }
   life = fits.chosen().1.life
-  findings = Findings { fits, curve: observed.curve(fleet), verdict: misfit.judge(fleet, life) }
-  Analysis { fleet, outcome: :fitted(findings) }
+  curve = observed.curve(fleet)
+  verdict = misfit.judge(fleet, life)
+  decision = costs.map(given => Decision {
+    advice: replacement.advise(life, given),
+    run_to_failure_rate: replacement.run_to_failure_rate(life, given),
+  })
+
+  Analysis { fleet, outcome: :fitted(Findings { fits, curve, verdict, decision }) }
 }

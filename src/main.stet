@@ -1,4 +1,4 @@
-// lifetime [FILE]
+// lifetime [FILE] [--planned COST --emergency COST]
 //
 // Reads the records from the named file, or from standard input, and prints the report.
 import cli
@@ -6,13 +6,22 @@ import csv
 import io
 import ./analysis
 import ./reading
+import ./replacement { Cost, Costs }
 import ./report
 
 // Fits lifetimes to parts' ages. FILE is a CSV with the columns status (failed, running or
 // found_dead), age and, for found_dead, last_ok.
-data Options { file: cli.FileOrDash? }
+data Options {
+  file: cli.FileOrDash?,
+  planned: Cost?,    // the cost of one planned replacement
+  emergency: Cost?,  // the whole cost of one breakdown, with its replacement
+} where (planned is none) == (emergency is none), "give both --planned and --emergency, or neither"
 
-Options is cli.Cli { file as "FILE" }
+Options is cli.Cli {
+  file as "FILE", planned as "--planned COST", emergency as "--emergency COST"
+}
+
+fn Options.costs(self) -> Costs? { Costs { planned: try @planned, emergency: try @emergency } }
 
 fn read_input(file: cli.FileOrDash?) -> Text {
   // Only ASCII cells are used, so a column of notes may be in any encoding that extends it.
@@ -29,7 +38,7 @@ fn main() -> u8 {
     }
   }
 
-  io.write_stdout(report.render(analysis.analyze(records))) catch e {
+  io.write_stdout(report.render(analysis.analyze(records, options.costs()))) catch e {
     return io.report(3, "lifetime: the output is incomplete: {e}")
   }
 

@@ -46,3 +46,25 @@ test "lost output ends with 3" with scenarios {
     expect process.wait_for_exit(1m) == 3
   })
 }
+
+test "costs come as a pair, and are above 0" with scenarios {
+  with_tool(() => {
+    for (costs, message) in [
+      ("--planned 5", "give both --planned and --emergency, or neither"),
+      ("--emergency 5", "give both --planned and --emergency, or neither"),
+      ("--planned 0 --emergency 5", "above 0"),
+      ("--planned 1 --emergency=-5", "above 0"),
+    ] {
+      outcome = run_command("unfailed.csv {costs}")
+      expect outcome.exit_code == 2 and outcome.stdout == "" and outcome.stderr.contains(message)
+    }
+  })
+}
+
+test "each cost reaches the advice as itself" with scenarios {
+  input = "status,age\nfailed,90\nfailed,100\nfailed,110\n"
+  with_tool(() => {
+    expect run_command("--planned 1 --emergency 9", input: input).stdout.contains("replace at age")
+    expect run_command("--planned 9 --emergency 1", input: input).stdout.contains("costs no less")
+  })
+}

@@ -17,7 +17,7 @@ const max_hazard = 10.0
 // How much dearer than the best age a rounder one may be.
 const rounding_allowance = 1.0001
 
-pub type Cost = F64 where 0.0 < it <= F64.max_value()
+pub type Cost = F64 where 0.0 < it <= F64.max_value(), "has to be a number above 0"
 
 // Each is the whole cost of one replacement.
 pub data Costs { planned: Cost, emergency: Cost }

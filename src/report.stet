@@ -1,12 +1,13 @@
 // Words the results for a maintenance planner.
 import unicode
-import ./analysis { Analysis, Findings }
+import ./analysis { Analysis, Decision, Findings }
 import ./figures { estimate, percent }
 import ./fitting { Fits, Model, NoFit }
 import ./likelihood { Fit }
 import ./misfit
 import ./observed { Point }
 import ./records { Fleet }
+import ./replacement { Advice, Reason }
 
 const max_survival_rows = 10
 
@@ -19,6 +20,7 @@ pub fn render(analysis: Analysis) -> Text {
       model_choice(findings.fits),
       survival_table(findings),
       fit_check(findings),
+      recommendation(analysis.fleet, findings),
     ]
   }
 
@@ -124,4 +126,60 @@ fn fit_check(findings: Findings) -> Text {
 
   shares = "{percent(worst.survival)} observed, {percent(life.survival(worst.age))} fitted"
   "Fit check: {verdict}\nThe widest gap is around age {worst.age}: {shares}.\n"
+}
+
+table explanation(reason: Reason) -> Str {
+  :risk_not_rising     => "The model's risk doesn't rise with age, so a new part is no safer."
+  :planned_not_cheaper => "A planned replacement costs no less than a breakdown."
+  :saving_too_small    => "No schedule would save enough to matter."
+}
+
+fn advice_lines(decision: Decision) -> List<Text> {
+  waiting = estimate(decision.run_to_failure_rate)
+  match decision.advice {
+    :replace(schedule) => {
+      rate = estimate(schedule.cost_rate)
+      saving = percent(1.0 - schedule.relative_cost)
+      [
+        "Recommendation: replace at age {schedule.age}.",
+        "That costs {rate} per unit of age, against {waiting} for running to failure.",
+        "It saves {saving}, and {percent(schedule.failure_share)} of parts will still fail first.",
+      ]
+    }
+    :run_to_failure(reason) => [
+      "Recommendation: run to failure.",
+      explanation(reason),
+      "Running to failure costs {waiting} per unit of age.",
+    ]
+    :out_of_range => ["No recommendation: these ages or costs are too extreme to calculate with."]
+  }
+}
+
+// The reasons to doubt a piece of advice.
+fn cautions(fleet: Fleet, findings: Findings, advice: Advice) -> List<Text> {
+  var doubts = List<Text>()
+  if findings.verdict is :poor {
+    doubts.push("this rests on a model that fits the records poorly")
+  }
+
+  if advice is :replace(schedule) and fleet.ages_reached().all(age => age < schedule.age) {
+    doubts.push("no part has been seen working at that age")
+  }
+
+  hints_at_wear = match findings.fits.weibull {
+    :fitted(weibull) => weibull.life.shape > 1.0
+    :one_failure_age => true
+    :no_later_failures => false
+  }
+
+  if advice is :run_to_failure(:risk_not_rising) and hints_at_wear {
+    doubts.push("wear isn't ruled out, so run this again as more records come in")
+  }
+
+  doubts.map(doubt => "Caution: {doubt}.")
+}
+
+fn recommendation(fleet: Fleet, findings: Findings) -> Text {
+  decision = findings.decision else return "For a recommendation, give --planned and --emergency.\n"
+  (advice_lines(decision) + cautions(fleet, findings, decision.advice)).join("\n") + "\n"
 }

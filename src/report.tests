@@ -1,7 +1,12 @@
 import ./records { Record }
+import ./replacement { Costs }
 import ./samples { failed, found_dead, running }
 
-fn report_on(records: [Record]) -> Text { render(analysis.analyze(records)) }
+const usual_costs = Costs { planned: 1.0, emergency: 5.0 }
+
+fn report_on(records: [Record], costs: Costs? = usual_costs) -> Text {
+  render(analysis.analyze(records, costs))
+}
 
 test "without failures the report has the counts and no fit" {
   expect report_on(running([100.0, 250.0])) == """
@@ -37,8 +42,11 @@ test "the choice says which way the risk goes, or why that's unknown" {
   expect report_on(found_dead([(0.0, 5.0)]) + running([9.0])).contains("No Weibull fit: older")
 }
 
-test "any records give a report with no NaN or infinity in it" (records: List<Record>) {
-  text = report_on(records).lower_ascii()
+test "any records give a report with no NaN or infinity in it" (
+  records: List<Record>,
+  costs: Costs,
+) {
+  text = report_on(records, costs).lower_ascii()
   expect not text.contains("nan") and not text.contains("inf")
 }
 
@@ -64,4 +72,34 @@ test "a long curve is thinned to ten rows, which end with its last" {
 test "the fit check gives its verdict" {
   expect report_on(failed(samples.bearings().ages_reached())).contains("Fit check: passed.")
   expect report_on(failed(List.filled(15, 5.0))).contains("Fit check: POOR.")
+}
+
+test "each kind of advice is worded" {
+  bearings = failed(samples.bearings().ages_reached())
+  expect report_on(bearings, none).ends_with("give --planned and --emergency.\n")
+  expect report_on(bearings).contains("Recommendation: replace at age 41.1.\n")
+  expect not report_on(bearings).contains("Caution")
+  expect report_on(bearings, Costs { planned: 6.0, emergency: 5.0 })
+    .contains("run to failure.\nA planned replacement costs no less than a breakdown.\n")
+
+  expect report_on(bearings, Costs { planned: 4.9, emergency: 5.0 })
+    .contains("run to failure.\nNo schedule would save enough to matter.\n")
+
+  expect report_on(bearings, Costs { planned: 1e-300, emergency: 1e300 })
+    .contains("No recommendation")
+}
+
+test "falling risk gets no schedule, however dear a breakdown is" {
+  text =
+    report_on(failed([1.0, 2.0, 30.0, 900.0, 50_000.0]), Costs { planned: 1.0, emergency: 1e9 })
+  expect text.contains("run to failure.\nThe model's risk doesn't rise with age")
+  expect not text.contains("Caution")
+}
+
+test "doubtful advice comes with a caution" {
+  expect report_on(failed(List.filled(15, 5.0))).contains("Caution: this rests on a model")
+  expect report_on(failed(each([5.0, 5.0], [5.0, 20.0]))).contains("Caution: wear isn't ruled out")
+
+  young = failed([60.0, 70.0, 80.0, 90.0, 95.0]) + running(List.filled(500, 100.0))
+  expect report_on(young).contains("Caution: no part has been seen working at that age.")
 }
