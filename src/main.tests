@@ -68,3 +68,14 @@ test "each cost reaches the advice as itself" with scenarios {
     expect run_command("--planned 9 --emergency 1", input: input).stdout.contains("costs no less")
   })
 }
+
+const pumps: [u8] = embed "../examples/pumps.csv"
+const pumps_report: [u8] = embed "../examples/pumps.txt"
+
+test "the example gives its whole report" with scenarios {
+  with_tool(() => {
+    write_file("pumps.csv", pumps)
+    expect run_command("pumps.csv --planned 1200 --emergency 7500")
+      == CommandResult { stdout: pumps_report.utf8_lossy() }
+  })
+}

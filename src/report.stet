@@ -29,8 +29,10 @@ pub fn render(analysis: Analysis) -> Text {
 
 fn counts(fleet: Fleet) -> Text {
   total = fleet.size().with_noun("record", "records")
-  failures = "{fleet.failed.size} failed, {fleet.found_dead.size} found dead"
-  "{total}: {failures}, {fleet.running.size} still running\n"
+  failed = fleet.failed.size.with_commas()
+  found_dead = fleet.found_dead.size.with_commas()
+  running = fleet.running.size.with_commas()
+  "{total}: {failed} failed, {found_dead} found dead, {running} still running\n"
 }
 
 table no_fit(reason: NoFit) -> Str {

@@ -22,6 +22,19 @@ printf 'status,age\nfailed,10\nrunning,30\n' > in
 expect_exit 0 "$PROGRAM" in
 expect_text out '2 records: 1 failed, 0 found dead, 1 still running'
 
+# The mean life is the scale times tgamma(1 + 1 / shape), so this needs the C library.
+printf 'status,age\nfailed,90\nfailed,100\nfailed,110\n' > worn
+expect_exit 0 "$PROGRAM" --planned 1 --emergency 9 < worn
+expect_text out 'Recommendation: replace at age'
+
+printf 'status,age\nrunning,30\n' > unfailed
+expect_exit 0 "$PROGRAM" unfailed --planned 1 --emergency 9
+expect_text out 'No fit'
+
+printf 'status,age\nfailed,-1\n' > bad
+expect_exit 1 "$PROGRAM" bad
+expect_text err 'line 2'
+
 expect_exit 2 "$PROGRAM" missing
 expect_text err 'no such file or folder'
 
