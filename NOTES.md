@@ -16,3 +16,20 @@
 5. I'm never told to follow a schedule that costs more than waiting for breakdowns.
 6. A fit is the one that makes my records most likely. If there's no such fit, I'm told so, and
    not given a made-up number.
+
+## Other rules
+- One bad row refuses the whole file. No row is skipped, unless all of its cells are blank.
+- Equal rows are separate parts, even if they have the same name in another column.
+- Column names and statuses ignore case, and spaces around a cell are ignored.
+- A failure at age 0 is refused, since no Weibull fit is likeliest then. A part may be running at 0.
+- `last_ok` has to be below `age`, and is refused on any row but `found_dead`.
+- Costs have to be above 0.
+- If every record is a part found dead with `last_ok` 0, or running at 0, there's no fit.
+- There's no Weibull fit if all the parts could fail at one age, or if the only failures are parts
+  found dead with `last_ok` 0 and older ones were dead no more often. Constant risk is used then.
+- A saving of less than 0.1% counts as a tie, and gets "run to failure".
+- The replacement age is rounded down to the fewest digits, three or more, that keep its cost within
+  0.01% of the best. The costs that are shown are for that rounded age.
+- The advice has a caution if the fit is poor, if no part has been seen working at the recommended
+  age, or if constant risk was used although the records hint at wear.
+- If the best age, or the ratio of the costs, is beyond a float's range, there's no recommendation.
