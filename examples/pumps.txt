@@ -21,7 +21,7 @@ Share of parts surviving
 12000      0.0%          33.2%     5.2%
 
 Fit check: passed. The records differ from the model no more than luck would explain.
-The widest gap is around age 3100: 83.2% observed, 93.0% fitted.
+The widest gap is at age 3100: 83.2% observed, 93.0% fitted.
 
 Recommendation: replace at age 3620.
 That costs 0.5294 per unit of age, against 1.043 for running to failure.

@@ -127,7 +127,11 @@ fn fit_check(findings: Findings) -> Text {
     else panic("a failure puts a point on the curve")
 
   shares = "{percent(worst.survival)} observed, {percent(life.survival(worst.age))} fitted"
-  "Fit check: {verdict}\nThe widest gap is around age {worst.age}: {shares}.\n"
+  is_before_drop =
+    findings.curve.any(point => { point.age == worst.age and point.survival < worst.survival })
+
+  place = if is_before_drop { "just before" } else { "at" }
+  "Fit check: {verdict}\nThe widest gap is {place} age {worst.age}: {shares}.\n"
 }
 
 table explanation(reason: Reason) -> Str {

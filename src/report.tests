@@ -58,10 +58,12 @@ test "the fits are set beside the observed survival" {
      20      0.0%          51.3%
 
     Fit check: too few failures to judge, which takes 15.
-    The widest gap is around age 20: 0.0% observed, 51.3% fitted.
+    The widest gap is at age 20: 0.0% observed, 51.3% fitted.
 
     """)
 }
+
+expect report_on(failed([20.0]) + running([30.0])).contains("just before age 20: 100.0% observed")
 
 test "a long curve is thinned to ten rows, which end with its last" {
   curve = List.filled_by(25, i => Point { age: F64(i + 1), survival: 0.5 })
