@@ -24,10 +24,14 @@ pub fn analyze(records: [Record], costs: Costs?) -> Analysis {
   // A fit comes with a decision exactly when costs are given.
   claim if result.outcome is :fitted(findings) { (findings.decision is none) == (costs is none) }
 
-  // A schedule is recommended only if the Weibull fit in the report has risk that rises with age.
+  // A schedule is recommended only if the Weibull fit in the report has risk that rises with age,
+  // and a planned replacement is the cheaper kind.
   claim if result.outcome is :fitted(findings) and findings.decision is some(decision) {
     if decision.advice is :replace(_) {
-      findings.fits.weibull is :fitted(weibull) and weibull.life.shape > 1.0
+      findings.fits.weibull is :fitted(weibull)
+        and weibull.life.shape > 1.0
+        and costs is some(given)
+        and given.planned < given.emergency
     }
   }
 
