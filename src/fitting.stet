@@ -12,7 +12,10 @@ pub const evidence_needed = 3.841458820694124
 const min_log_shape = -14.0
 const max_log_shape = 100.0
 
-pub type NoFit = no_failures | never_seen_working
+// Below this, the terms that a fit balances have rounded to 0, so any answer would be arbitrary.
+const min_log_hazard = -700.0
+
+pub type NoFit = no_failures | never_seen_working | out_of_range
 
 pub type WeibullFit =
   | fitted(Fit)
@@ -32,11 +35,11 @@ pub fn fit(fleet: Fleet) -> Fits {
   if oldest == 0.0 { fail NoFit.never_seen_working }
 
   sample = Sample.of(fleet, oldest)
+  constant = sample.fit_with_shape(1.0)
+  if constant.life.log_anchor_hazard < min_log_hazard { fail NoFit.out_of_range }
+
   is_one_age = fleet.ages_failed_by().all(age => age >= oldest)
-  Fits {
-    constant: sample.fit_with_shape(1.0),
-    weibull: if is_one_age { :one_failure_age } else { fit_weibull(sample) },
-  }
+  Fits { constant, weibull: if is_one_age { :one_failure_age } else { fit_weibull(sample) } }
 }
 
 // Some part has to have outlived a failure, or the likelihood rises with the shape forever.

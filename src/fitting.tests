@@ -41,6 +41,14 @@ test "if no part was ever seen working there's no fit" {
   ) fails NoFit.never_seen_working
 }
 
+test "ages too far apart for a float get no fit" {
+  expect fit(Fleet.of(running([1e-300]) + found_dead([(0.0, 1e300)]))) fails NoFit.out_of_range
+
+  // Just within range, the mean is the window's end over ln(1 + end / time at work).
+  mean = fit(Fleet.of(running([1.0]) + found_dead([(0.0, 1e300)]))).constant.life.mean()
+  expect (mean * 1e300.ln() / 1e300).is_near(1.0, 1e-8)
+}
+
 test "no other constant risk makes the records likelier" (smalls: List<Small>) {
   records = small_records(smalls) + failed([3.0])
   Fit { life, log_likelihood } = fit(Fleet.of(records)).constant

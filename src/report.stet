@@ -38,6 +38,7 @@ fn counts(fleet: Fleet) -> Text {
 table no_fit(reason: NoFit) -> Str {
   :no_failures        => "No fit: no part has failed, so there's no lifetime to estimate.\n"
   :never_seen_working => "No fit: no part was ever seen working at an age above 0.\n"
+  :out_of_range       => "No fit: these ages are too far apart to calculate with.\n"
 }
 
 table heading(model: Model) -> Str {
