@@ -24,11 +24,35 @@ pub fn analyze(records: [Record], costs: Costs?) -> Analysis {
   // A fit comes with a decision exactly when costs are given.
   claim if result.outcome is :fitted(findings) { (findings.decision is none) == (costs is none) }
 
-  // A schedule is recommended only if the Weibull fit in the report has risk that rises with age,
+  // The fit check, the advice and the cost of running to failure are all for the model in use.
+  claim if result.outcome is :fitted(findings) {
+    any misfit.judge(_, life) returned verdict {
+      identical(life, findings.fits.life_in_use()) and verdict == findings.verdict
+    }
+  }
+
+  claim if result.outcome is :fitted(findings) and findings.decision is some(decision) {
+    any replacement.advise(life, given) returned advice {
+      identical(life, findings.fits.life_in_use())
+        and costs == given
+        and identical(advice, decision.advice)
+    }
+  }
+
+  claim if result.outcome is :fitted(findings) and findings.decision is some(decision) {
+    any replacement.run_to_failure_rate(life, given) returned rate {
+      identical(life, findings.fits.life_in_use())
+        and costs == given
+        and identical(rate, decision.run_to_failure_rate)
+    }
+  }
+
+  // A schedule is recommended only if the Weibull model is the one in use, its risk rises with age,
   // and a planned replacement is the cheaper kind.
   claim if result.outcome is :fitted(findings) and findings.decision is some(decision) {
     if decision.advice is :replace(_) {
-      findings.fits.weibull is :fitted(weibull)
+      findings.fits.shows_change()
+        and findings.fits.weibull is :fitted(weibull)
         and weibull.life.shape > 1.0
         and costs is some(given)
         and given.planned < given.emergency

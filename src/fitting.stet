@@ -2,6 +2,7 @@
 import ./likelihood { Fit, Sample }
 import ./records { Fleet }
 import ./roots
+import ./weibull { Life }
 
 // Luck alone takes the likelihood-ratio statistic above this one time in 20. It's the 95th
 // percentile of chi-squared with one degree of freedom.
@@ -57,8 +58,22 @@ pub fn Fits.evidence_for(self, weibull: Fit) -> F64 {
   2.0 * (weibull.log_likelihood - @constant.log_likelihood)
 }
 
+// The rule for choosing a model, for claims. It spells out the statistic and the threshold, so that
+// a slip in the code's own can't change the rule too.
+pub spec fn Fits.shows_change(self) -> Bool {
+  @weibull is :fitted(weibull)
+    and 2.0 * (weibull.log_likelihood - @constant.log_likelihood) > 3.841458820694124
+}
+
+pub spec fn Fits.life_in_use(self) -> Life {
+  if @shows_change() and @weibull is :fitted(weibull) { weibull.life } else { @constant.life }
+}
+
 // Risk is taken to be constant unless the records show otherwise.
 pub fn Fits.chosen(self) -> (Model, Fit) {
+  claim (result.0 == :weibull) == @shows_change()
+  claim identical(result.1.life, @life_in_use())
+
   match @weibull {
     :fitted(weibull) if @evidence_for(weibull) > evidence_needed => (:weibull, weibull)
     else => (:constant, @constant)

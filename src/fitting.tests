@@ -1,3 +1,4 @@
+import math
 import ./records { Record }
 import ./samples { Small, Watch, failed, found_dead, running, small_records }
 
@@ -75,6 +76,25 @@ test "the published Weibull fits are matched" {
 test "the Weibull fit is chosen only if it's clearly better" {
   expect fit(samples.bearings()).chosen().0 == :weibull
   expect fit(samples.remissions()).chosen().0 == :constant
+}
+
+test "luck alone exceeds the evidence that's needed one time in 20" {
+  // The statistic is the square of a normal variable, so this adds up the bell curve.
+  step = evidence_needed.sqrt() / 10_000.0
+  heights = List.filled_by(10_000, i => (-((F64(i) + 0.5) * step).powi(2) / 2.0).exp())
+  expect (2.0 * step * math.sum(heights) / math.tau.sqrt()).is_near(0.95, 1e-9)
+}
+
+test "evidence that just equals what's needed isn't enough" {
+  life = Life { shape: 1.0, anchor_age: 1.0, log_anchor_hazard: 0.0 }
+  for (evidence, model) in [
+    (evidence_needed, Model.constant),
+    (evidence_needed.nextafter(9.0), Model.weibull),
+  ] {
+    weibull = Fit { life: Life { ..life, shape: 2.0 }, log_likelihood: evidence / 2.0 }
+    fits = Fits { constant: Fit { life, log_likelihood: 0.0 }, weibull: :fitted(weibull) }
+    expect fits.evidence_for(weibull) == evidence and fits.chosen().0 == model
+  }
 }
 
 test "a known life is recovered, however the parts were watched" {

@@ -105,3 +105,25 @@ test "doubtful advice comes with a caution" {
   young = failed([60.0, 70.0, 80.0, 90.0, 95.0]) + running(List.filled(500, 100.0))
   expect report_on(young).contains("Caution: no part has been seen working at that age.")
 }
+
+// Returns the number that follows these words in a report.
+fn number_after(text: Str, words: Str) -> F64 {
+  (_, some(rest)) = text.cut_text(words) else panic("the report has these words")
+  word = rest.words().first() else panic("something follows them")
+  word.trim_chars(ascii_set(".,%")).to_float() else panic("that's a number")
+}
+
+test "the printed evidence decides the model, and that model decides the advice" {
+  // As the second failure moves away, the evidence falls from 8 to below 1.
+  var schedule_count = 0
+  for second in 120..400 by 4 {
+    text = report_on(failed([100.0, F64(second)]))
+    is_real = number_after(text, "a change is ") > number_after(text, "and over ")
+    expect text.contains("so the Weibull model is used") == is_real
+    expect text.contains("so constant risk is used") != is_real
+    expect text.contains("replace at age") == is_real
+    if is_real { schedule_count += 1 }
+  }
+
+  expect 10 < schedule_count < 60
+}
