@@ -36,7 +36,10 @@ pub type Advice =
   | run_to_failure(Reason)
   | out_of_range  // The best age, or the ratio of the costs, is beyond what a float can hold.
 
-pub fn run_to_failure_rate(life: Life, costs: Costs) -> F64 { costs.emergency / life.mean() }
+// Cost rates are worked out in logarithms, since a step on the way may be beyond a float's range.
+pub fn run_to_failure_rate(life: Life, costs: Costs) -> F64 {
+  (costs.emergency.ln() - life.log_mean()).exp()
+}
 
 // The mean time in service, as a share of the age at which `hazard` has built up. This is the
 // series for the incomplete gamma function, whose terms are all positive.
@@ -54,13 +57,14 @@ fn service_share(shape: F64, hazard: F64) -> F64 {
 fn price(life: Life, costs: Costs, age: F64, log_hazard: F64) -> Schedule {
   hazard = log_hazard.exp()
   failure_share = failure_chances([hazard])[0]
-  cost = costs.planned + (costs.emergency - costs.planned) * failure_share
+  planned_share = costs.planned / costs.emergency
+  cost_share = planned_share + (1.0 - planned_share) * failure_share
   service = service_share(life.shape, hazard)
+  cost_rate = (costs.emergency.ln() + cost_share.ln() - age.ln() - service.ln()).exp()
 
   // Both ratios have no unit, so the decision is the same in any units.
   service_per_mean = (log_hazard / life.shape).exp() * service / life.mean_per_scale()
-  relative_cost = cost / costs.emergency / service_per_mean
-  Schedule { age, cost_rate: cost / (age * service), relative_cost, failure_share }
+  Schedule { age, cost_rate, relative_cost: cost_share / service_per_mean, failure_share }
 }
 
 // Positive while replacing later would be cheaper. If risk rises with age, this only falls.

@@ -67,3 +67,42 @@ test "any schedule has a real age" (shape: Cost, scale: Cost, costs: Costs) {
     expect 0.0 < schedule.age <= F64.max_value() and 0.0 <= schedule.failure_share < 1.0
   }
 }
+
+test "the units of age and of cost change neither the advice nor the saving" {
+  costs = Costs { planned: 2.0, emergency: 3.0 }
+  :replace(plain) = advise(life_of(4.0, 1.0), costs) else panic("a schedule saves 6%")
+
+  // The least unit of cost is the least float, so sums of those costs have no digits to spare.
+  cost_unit = each(5e-324, 1e-300, 1e300)
+  age_unit = each(1e-300, 1e300)
+  in_units = Costs { planned: 2.0 * cost_unit, emergency: 3.0 * cost_unit }
+  expect advise(life_of(4.0, age_unit), in_units) is :replace(schedule)
+    and (schedule.age / age_unit).is_near(plain.age, 1e-12)
+    and schedule.relative_cost.is_near(plain.relative_cost, 1e-9)
+}
+
+test "running to failure has its cost even if the mean life is too long for a float" {
+  // The scale is 2e308, and the mean is 0.886 of that.
+  life = Life { shape: 2.0, anchor_age: 1e308, log_anchor_hazard: 0.25.ln() }
+  rate = run_to_failure_rate(life, Costs { planned: 1.0, emergency: 1e308 })
+  expect rate.is_near(0.5 / 0.886226925452758, 1e-9)
+}
+
+test "a schedule's saving is the gap between the two costs, in any units" {
+  units = [5e-324, 1e-307, 1e-100, 1.0, 1e100, 1e306]
+  life = Life {
+    shape: each(1.5, 4.0, 1e4),
+    anchor_age: 170.0 * each(units[1..]),
+    log_anchor_hazard: each(-3.0, 0.0, 3.0),
+  }
+
+  for unit in units {
+    costs = Costs { planned: unit, emergency: 100.0 * unit }
+    :replace(schedule) = advise(life, costs) else panic("a schedule saves over half")
+    waiting = run_to_failure_rate(life, costs)
+    expect schedule.cost_rate <= waiting
+    if schedule.cost_rate >= 1e-307 and waiting <= 1e308 {
+      expect (schedule.cost_rate / waiting).is_near(schedule.relative_cost, 1e-9)
+    }
+  }
+}

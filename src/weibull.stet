@@ -2,6 +2,7 @@
 //
 // A *hazard* here is the risk that has built up by some age. The chance of surviving that long is
 // e^-hazard, and the hazard is proportional to age^shape.
+import math
 import ./libm { Libm }
 
 // The curve is pinned at an age from the records, and not by the usual scale, which can overflow.
@@ -32,7 +33,16 @@ pub fn Life.median(self) -> F64 { @age_at(2.0.ln()) }
 
 pub fn Life.mean_per_scale(self) -> F64 { Libm.tgamma(1.0 + 1.0 / @shape) }
 
-pub fn Life.mean(self) -> F64 {
-  // This multiplies by adding logarithms, since a tiny shape can take the scale to 0.
-  (@anchor_age.ln() - @log_anchor_hazard / @shape + @mean_per_scale().ln()).exp()
+// A float can hold this even where the scale, the mean or their ratio is beyond its range.
+pub fn Life.log_mean(self) -> F64 {
+  ratio = @mean_per_scale()
+  log_mean_per_scale = if ratio.is_finite() { ratio.ln() } else { log_factorial(1.0 / @shape) }
+  @anchor_age.ln() - @log_anchor_hazard / @shape + log_mean_per_scale
+}
+
+pub fn Life.mean(self) -> F64 { @log_mean().exp() }
+
+// Stirling's series, which is good to nine digits wherever the factorial is too large for a float.
+fn log_factorial(x: F64) -> F64 {
+  x * (x.ln() - 1.0) + (math.tau * x).ln() / 2.0 + 1.0 / (12.0 * x)
 }

@@ -10,3 +10,12 @@ test "a life with shape 2 and scale 100 has the textbook values" {
 
 expect log_ratio(1e300, 1e-300).is_near(600.0 * 10.0.ln(), 1e-10)
 expect log_ratio(1e-300, 1e300).is_near(-600.0 * 10.0.ln(), 1e-10)
+
+test "a mean is found even if its ratio to the scale is too large for a float" {
+  // With a shape of 1 / n, the mean is the scale times n factorial.
+  n = each(170, 171, 200)
+  life = Life { shape: 1.0 / F64(n), anchor_age: 1e-200, log_anchor_hazard: 0.0 }
+  var mean = 1e-200
+  for factor in 1..=n { mean *= F64(factor) }
+  expect (life.mean() / mean).is_near(1.0, 1e-9)
+}
