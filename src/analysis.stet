@@ -5,7 +5,10 @@ import ./observed { Point }
 import ./records { Fleet, Record }
 import ./replacement { Advice, Costs }
 
+// A schedule's cost, its saving and the cost of waiting come from three formulas. This checks them
+// against each other on every run, so a report can't show figures that disagree.
 pub data Decision { advice: Advice, run_to_failure_rate: F64 }
+  where advice is not :replace(schedule) or schedule.agrees_with(run_to_failure_rate)
 
 // The verdict and the decision are for the chosen fit.
 pub data Findings { fits: Fits, curve: List<Point>, verdict: Verdict, decision: Decision? }
@@ -57,6 +60,11 @@ pub fn analyze(records: [Record], costs: Costs?) -> Analysis {
         and costs is some(given)
         and given.planned < given.emergency
     }
+  }
+
+  // The cost that's shown for a schedule is never above the one that's shown for waiting.
+  claim if result.outcome is :fitted(findings) and findings.decision is some(decision) {
+    if decision.advice is :replace(schedule) { schedule.cost_rate <= decision.run_to_failure_rate }
   }
 
   fleet = Fleet.of(records)

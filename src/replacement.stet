@@ -29,6 +29,13 @@ pub data Schedule {
   failure_share: F64,  // the share of parts that fail before the age
 }
 
+// Whether the saving is the gap between this schedule's cost and the cost of running to failure.
+pub fn Schedule.agrees_with(self, waiting_rate: F64) -> Bool {
+  has_all_digits = @cost_rate >= F64.smallest_normal() and waiting_rate.is_finite()
+  @cost_rate <= waiting_rate
+    and (not has_all_digits or (@cost_rate / waiting_rate).is_near(@relative_cost, 1e-6))
+}
+
 pub type Reason = risk_not_rising | planned_not_cheaper | saving_too_small
 
 pub type Advice =
@@ -98,9 +105,23 @@ pub fn advise(life: Life, costs: Costs) -> Advice {
   // Level or falling risk always means running to failure, and that reason is given only then.
   claim (result is :run_to_failure(:risk_not_rising)) == not (life.shape > 1.0)
 
-  // A schedule never swaps a breakdown for dearer work, and is priced below running to failure.
+  // A schedule never swaps a breakdown for dearer work, and saves at least 0.1%.
   claim if result is :replace(schedule) {
-    costs.planned < costs.emergency and schedule.relative_cost < 1.0
+    costs.planned < costs.emergency and schedule.relative_cost <= 0.999
+  }
+
+  claim (result is :run_to_failure(:planned_not_cheaper))
+    == (life.shape > 1.0 and costs.planned >= costs.emergency)
+
+  // The schedule is the one that the search found, and one that saves 0.1% is never passed over.
+  claim if result is :replace(schedule) {
+    any best_schedule(searched, given) returned some(best) {
+      identical(searched, life) and given == costs and identical(best, schedule)
+    }
+  }
+
+  claim every best_schedule returned found {
+    if found is some(best) and best.relative_cost <= 0.999 { result is :replace(_) }
   }
 
   is_rising = life.shape > 1.0

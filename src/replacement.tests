@@ -38,6 +38,43 @@ test "the advice is as cheap as any age that a plain search finds" {
   }
 }
 
+test "a schedule stops being advised where a plain search finds that it saves 0.1%" {
+  shape = each(1.05, 1.3, 2.0, 3.5, 10.0)
+  var advised = 0.001, refused = 1.0
+  for _ in 0..30 {
+    planned = (advised + refused) / 2.0
+    is_advised = advise(life_of(shape, 100.0), Costs { planned, emergency: 1.0 }) is :replace(_)
+    if is_advised { advised = planned } else { refused = planned }
+  }
+
+  costs = Costs { planned: advised, emergency: 1.0 }
+  rates = plain_rates(shape, costs, 100.0 * 25.0.pow(1.0 / shape))
+  waiting = rates.last() else panic("there are rates")
+  cheapest = rates.min() else panic("there are rates")
+
+  // Rounding the age may give up a further 0.01%.
+  expect 0.000999 <= 1.0 - cheapest / waiting <= 0.0011
+}
+
+test "an age has a fourth digit only if three would cost over 0.01% more" {
+  // The plain life's scale is 100. At these scales the best age is a little over 100, so three
+  // digits make it a whole number.
+  cheapest = plain_rates(20.0, usual_costs, 90.0).min() else panic("there are rates")
+  var whole_count = 0
+  for step in 0..40 {
+    scale = 125.0 + F64(step) / 8.0
+    :replace(schedule) = advise(life_of(20.0, scale), usual_costs) else panic("it saves over half")
+    whole_age = schedule.age.floor()
+    whole_rate =
+      plain_rates(20.0, usual_costs, whole_age * 100.0 / scale).last() else panic("there are rates")
+
+    expect (schedule.age == whole_age) == (whole_rate <= cheapest * 1.0001)
+    if schedule.age == whole_age { whole_count += 1 }
+  }
+
+  expect 5 < whole_count < 35
+}
+
 test "the best age is given as a round number" {
   // The exact optimum is 493.05.
   expect advise(life_of(2.5, 1000.0), usual_costs) is :replace(schedule) and schedule.age == 493.0
@@ -105,4 +142,17 @@ test "a schedule's saving is the gap between the two costs, in any units" {
       expect (schedule.cost_rate / waiting).is_near(schedule.relative_cost, 1e-9)
     }
   }
+}
+
+test "any schedule agrees with the cost of waiting" (shape: Cost, scale: Cost, costs: Costs) {
+  life = life_of(shape, scale)
+  if advise(life, costs) is :replace(schedule) {
+    expect schedule.agrees_with(run_to_failure_rate(life, costs))
+  }
+}
+
+test "costs that don't bear out the saving disagree" {
+  schedule = Schedule { age: 9.0, cost_rate: 3.0, relative_cost: 0.75, failure_share: 0.5 }
+  expect schedule.agrees_with(4.0)
+  expect not schedule.agrees_with(each(0.0, 2.0, 3.0, 3.999, 4.001))
 }

@@ -127,3 +127,18 @@ test "the printed evidence decides the model, and that model decides the advice"
 
   expect 10 < schedule_count < 60
 }
+
+test "running to failure costs a breakdown for each mean life of the model in use" {
+  // Risk falls, risk rises, and a change in risk isn't shown. The means are from the fits' table.
+  for (records, model) in [
+    (failed([1.0, 2.0, 30.0, 900.0, 50_000.0]), "Weibull"),
+    (failed([90.0, 100.0, 110.0]) + running([95.0]), "Weibull"),
+    (failed([20.0, 70.0]) + running([60.0]), "Constant risk"),
+  ] {
+    text = report_on(records, Costs { planned: 9.0, emergency: 5.0 })
+    row = text.lines().first_where(line => line.starts_with(model)) else panic("it has a row")
+    [_, _, _, mean, _] = row.trim_prefix(model).words().list() else panic("it has five figures")
+    waiting = number_after(text, "Running to failure costs ")
+    expect (waiting * (mean.to_float() else panic("that's a number"))).is_near(5.0, 0.005)
+  }
+}
