@@ -18,19 +18,40 @@ pub data Analysis { fleet: Fleet, outcome: Outcome }
 
 pub fn analyze(records: [Record], costs: Costs?) -> Analysis {
   // Each record is counted once, and a running part isn't a failure.
+  claim is_permutation(result.fleet.records(), records)
   claim result.fleet.size() == records.size
   claim result.fleet.failure_count() == records.count(record => record is not :running(_))
 
   // Without failures there's no fit, and that reason is never given otherwise.
   claim (result.outcome is :unfitted(:no_failures)) == records.all(record => record is :running(_))
 
+  // The fits and the observed curve are the ones that were worked out from that whole fleet.
+  claim if result.outcome is :fitted(findings) {
+    any fitting.fit(fleet) returned fits {
+      identical(fleet, result.fleet) and identical(fits, findings.fits)
+    }
+  }
+
+  claim if result.outcome is :fitted(findings) {
+    any observed.curve(fleet) returned curve {
+      identical(fleet, result.fleet) and identical(curve, findings.curve)
+    }
+  }
+
+  // A reason for having no fit is the one that the fitting gave.
+  claim if result.outcome is :unfitted(reason) {
+    any fitting.fit(fleet) failed cause { identical(fleet, result.fleet) and cause == reason }
+  }
+
   // A fit comes with a decision exactly when costs are given.
   claim if result.outcome is :fitted(findings) { (findings.decision is none) == (costs is none) }
 
   // The fit check, the advice and the cost of running to failure are all for the model in use.
   claim if result.outcome is :fitted(findings) {
-    any misfit.judge(_, life) returned verdict {
-      identical(life, findings.fits.life_in_use()) and verdict == findings.verdict
+    any misfit.judge(fleet, life) returned verdict {
+      identical(fleet, result.fleet)
+        and identical(life, findings.fits.life_in_use())
+        and verdict == findings.verdict
     }
   }
 

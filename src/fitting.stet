@@ -27,9 +27,29 @@ pub type Model = constant | weibull
 
 pub data Fits { constant: Fit, weibull: WeibullFit }
 
+// For claims: some part was working at an age above one by which another had failed.
+pub spec fn has_outlived_a_failure(fleet: Fleet) -> Bool {
+  any failure in fleet.records() {
+    failure.age_failed_by() is some(age)
+      and any other in fleet.records() { other.age_reached() > age }
+  }
+}
+
 pub fn fit(fleet: Fleet) -> Fits {
   claim (fails NoFit.no_failures) == (fleet.failure_count() == 0)
   claim if succeeds { result.constant.life.shape == 1.0 }
+
+  // Both fits, and the search for the shape, use every record once.
+  claim before Sample.fit_with_shape(sample, _) { sample.stands_for(fleet) }
+  claim before Sample.slope(sample, _) { sample.stands_for(fleet) }
+
+  // The other reasons for having no fit are given just when the records call for them.
+  claim (fails NoFit.never_seen_working)
+    == (fleet.failure_count() > 0 and fleet.records().all(record => record.age_reached() == 0.0))
+
+  claim if succeeds {
+    (result.weibull is :one_failure_age) == not has_outlived_a_failure(fleet)
+  }
 
   if fleet.failure_count() == 0 { fail NoFit.no_failures }
   oldest = fleet.ages_reached().max() else panic("a failure is a record")
@@ -45,6 +65,8 @@ pub fn fit(fleet: Fleet) -> Fits {
 
 // Some part has to have outlived a failure, or the likelihood rises with the shape forever.
 fn fit_weibull(sample: Sample) -> WeibullFit {
+  claim result is not :one_failure_age
+
   if sample.slope(min_log_shape.exp()) <= 0.0 { return :no_later_failures }
 
   log_shape = roots.find_zero(min_log_shape, 0.0, max_log_shape, x => sample.slope(x.exp()))

@@ -105,7 +105,14 @@ test "a known life is recovered, however the parts were watched" {
 
 test "no other Weibull life makes the records likelier" (smalls: List<Small>) {
   records = small_records(smalls)
-  fits = fit(Fleet.of(records)) catch _ { return }
+  fits = fit(Fleet.of(records)) catch reason {
+    expect reason != :out_of_range
+    return
+  }
+
+  is_inspected_once = smalls.all(small => small is :survivor(_) | :window(0, _))
+  expect is_inspected_once or fits.weibull is not :no_later_failures
+
   :fitted(Fit { life, log_likelihood }) = fits.weibull else return
   expect log_likelihood.is_near(plain_log_likelihood(records, life.shape, life.scale()), 1e-8)
   expect log_likelihood >= fits.constant.log_likelihood - 1e-9
@@ -135,6 +142,24 @@ test "there's no Weibull fit if older parts were found dead no more often" {
   )
 
   expect fit(Fleet.of(records)).weibull is :no_later_failures
+}
+
+// Every fleet of up to two parts in each of these six states.
+test "parts that were each inspected once get a Weibull fit just when one is likeliest" {
+  dead = [2.0, 3.0, 7.0].flat_map(age => List.filled(each(0..3), age))
+  alive = [2.0, 3.0, 7.0].flat_map(age => List.filled(each(0..3), age))
+  if dead.is_empty() or alive.is_empty() { return }
+
+  // The likelihood rises from a shape of 0 if the dead parts' ages have the higher geometric mean.
+  gap = dead.sum(age => age.ln()) / F64(dead.size) - alive.sum(age => age.ln()) / F64(alive.size)
+  weibull = fit(Fleet.of(found_dead(dead.map(age => (0.0, age))) + running(alive))).weibull
+  if dead.all(found => alive.all(age => age <= found)) {
+    expect weibull is :one_failure_age
+  } else if gap < 1e-9 {
+    expect weibull is :no_later_failures
+  } else {
+    expect weibull is :fitted(_)
+  }
 }
 
 test "the unit of age doesn't matter" {

@@ -20,9 +20,23 @@ pub type Sample { oldest: F64, reached: List<F64>, failed: List<F64>, windows: L
 
 pub data Fit { life: Life, log_likelihood: F64 }
 
+// For claims: the sample has each failure once, as its own kind, and each part's time at work once.
+// So a running part is only ever in `reached`. An age of 0 adds no time at work, and is left out.
+pub spec fn Sample.stands_for(self, fleet: Fleet) -> Bool {
+  worked = fleet.records().map(record => record.age_reached()).filter(age => age > 0.0)
+  identical(@reached, worked.map(age => log_ratio(age, @oldest)))
+    and identical(@failed, fleet.failed.map(age => log_ratio(age, @oldest)))
+    and @windows.size == fleet.found_dead.size
+    and every i, window in fleet.found_dead {
+      identical(@windows[i].end, log_ratio(window.found, @oldest))
+    }
+}
+
 // `oldest` is the greatest age at which any part is known to have worked.
 pub fn Sample.of(fleet: Fleet, oldest: F64) -> Sample {
   require oldest > 0.0
+
+  claim result.stands_for(fleet)
 
   Sample {
     oldest,
