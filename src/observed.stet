@@ -4,7 +4,7 @@
 // The likeliest curve drops only within *stretches* of age, where records overlap most. Below,
 // `survival[i]` is the share that's alive on entering stretch i, so it runs from 1 down to 0.
 import math
-import ./records { Fleet }
+import ./records { Fleet, Record }
 
 // The search ends when a round moves no share by more than this.
 const tolerance = 1e-10
@@ -23,7 +23,30 @@ data Span { first: Int, end: Int, is_running: Bool }
 type Side = at | through | after
 data Edge { age: F64, side: Side, record: Int }
 
+// For claims: where the range of ages in which a record's part fails begins, and where it ends.
+spec fn first_edge(index: Size, record: Record) -> Edge {
+  side: Side = if record is :failed(_) { :at } else { :after }
+  Edge { age: record.age_reached().abs(), side, record: index }
+}
+
+spec fn last_edge(index: Size, record: Record) -> Edge {
+  Edge { age: record.age_failed_by() else F64.infinity(), side: :through, record: index }
+}
+
 fn sorted_edges(fleet: Fleet) -> List<Edge> {
+  // Each record has its two edges, and there are no others.
+  claim result.size == 2 * fleet.size()
+  claim every i, record in fleet.records() {
+    result.has(first_edge(i, record)) and result.has(last_edge(i, record))
+  }
+
+  claim every edge in result {
+    0 <= edge.record < fleet.size() and {
+      record = fleet.records()[edge.record]
+      edge == first_edge(edge.record, record) or edge == last_edge(edge.record, record)
+    }
+  }
+
   bounds = fleet.failed.map(age => (Side.at, F64(age), F64(age)))
     + fleet.found_dead.map(window => (Side.after, F64(window.last_ok), F64(window.found)))
     + fleet.running.map(age => (Side.after, F64(age), F64.infinity()))
@@ -38,11 +61,26 @@ fn sorted_edges(fleet: Fleet) -> List<Edge> {
   edges
 }
 
+// For claims: there's one span for each record, which is running just if that part is.
+spec fn has_each_record(spans: [Span], fleet: Fleet) -> Bool {
+  spans.size == fleet.size()
+    and every i, record in fleet.records() { spans[i].is_running == (record is :running(_)) }
+}
+
 // A stretch runs from the start of one record's range to the end of one, with no edge between.
 fn stretches_and_spans(fleet: Fleet) -> (List<Stretch>, List<Span>) {
+  claim has_each_record(result.1, fleet)
+
   var stretches = List<Stretch>(), start: F64? = none
   var spans = List.filled(fleet.size(), Span { first: 0, end: 0, is_running: false })
-  for edge in sorted_edges(fleet) {
+  edges = sorted_edges(fleet)
+  for at, edge in edges {
+    invariant spans.size == fleet.size()
+    invariant every i in 0..fleet.failure_count() { not spans[i].is_running }
+    invariant every done in edges[..at] {
+      if done.side is :through and not done.age.is_finite() { spans[done.record].is_running }
+    }
+
     edit span = spans[edge.record]
     if edge.side is :through {
       if start.take() is some(from) { stretches.push(Stretch { from, to: edge.age }) }
@@ -161,6 +199,10 @@ fn likeliest_survival(spans: [Span], count: Int) -> List<F64> {
 // it. An exact failure has two points at its age, for just before and just after.
 pub fn curve(fleet: Fleet) -> List<Point> {
   require fleet.size() > 0
+
+  // Every round of the search uses each record once, and takes no running part for a failure.
+  claim before reshared(spans, _) { has_each_record(spans, fleet) }
+  claim before stepped(spans, _) { has_each_record(spans, fleet) }
 
   (stretches, spans) = stretches_and_spans(fleet)
   survival = likeliest_survival(spans, stretches.size)
