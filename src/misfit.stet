@@ -27,7 +27,16 @@ pub type Verdict = consistent | poor | too_few_failures
 type PerBand = [F64; band_count]
 
 // In each band: the exact failures, the hazard that parts survived, and each window's hazard.
-data Bands { failures: PerBand, exposure: F64, windows: List<PerBand> }
+data Bands { failures: [Int; band_count], exposure: F64, windows: List<PerBand> }
+
+// For claims: the bands have each failure once, and each part's time at work once.
+spec fn Bands.stand_for(self, fleet: Fleet, life: Life) -> Bool {
+  reached = fleet.records().map(record => life.hazard(record.age_reached()))
+  @failures.sum() + @windows.size == fleet.failure_count()
+    and identical(@exposure, band_exposure(reached))
+}
+
+fn band_exposure(reached: [F64]) -> F64 { math.sum(reached) / F64(band_count) }
 
 // Returns the edges of bands in which the parts survived equal hazards.
 fn band_edges(reached: [F64]) -> List<F64> {
@@ -46,10 +55,14 @@ fn band_edges(reached: [F64]) -> List<F64> {
 }
 
 fn Bands.of(fleet: Fleet, life: Life) -> Bands {
+  claim result.stand_for(fleet, life)
+
   reached = fleet.ages_reached().map(age => life.hazard(age))
   edges = band_edges(reached)
   var exact = fleet.failed.map(age => life.hazard(age)), windows = List<PerBand>()
-  for window in fleet.found_dead {
+  for at, window in fleet.found_dead {
+    invariant exact.size + windows.size == fleet.failed.size + at
+
     start = life.hazard(window.last_ok)
     end = min(life.hazard(window.found), start + certain_hazard)
     if end - start <= 1e-9 * end {
@@ -64,12 +77,14 @@ fn Bands.of(fleet: Fleet, life: Life) -> Bands {
     }
   }
 
-  var failures: PerBand = [0.0; band_count]
-  for hazard in exact {
-    failures[edges[1..].partition_point(edge => edge < hazard)] += 1.0
+  var failures: [Int; band_count] = [0; band_count]
+  for at, hazard in exact {
+    invariant failures.sum() == at
+
+    failures[edges[1..].partition_point(edge => edge < hazard)] += 1
   }
 
-  Bands { failures, exposure: math.sum(reached) / F64(band_count), windows }
+  Bands { failures, exposure: band_exposure(reached), windows }
 }
 
 // Returns the log-likelihood of these factors, less a constant, and factors that are likelier. It's
@@ -78,18 +93,23 @@ fn Bands.improve(self, factors: PerBand) -> (F64, PerBand) {
   chances = failure_chances(@windows.map(overlaps => math.dot(overlaps, factors)))
   var log_likelihood = math.sum_of(chances, chance => chance.ln()), better = factors
   for i, factor in factors {
+    failures = F64(@failures[i])
     log_likelihood -= factor * @exposure
-    if @failures[i] > 0.0 { log_likelihood += @failures[i] * factor.ln() }
+    if failures > 0.0 { log_likelihood += failures * factor.ln() }
 
     in_windows = math.sum_of_pairs(@windows, chances, (overlaps, chance) => overlaps[i] / chance)
     exposure = @exposure + math.sum_of(@windows, overlaps => overlaps[i])
-    better[i] = (@failures[i] + factor * in_windows) / exposure
+    better[i] = (failures + factor * in_windows) / exposure
   }
 
   (log_likelihood, better)
 }
 
 pub fn judge(fleet: Fleet, life: Life) -> Verdict {
+  // It takes 15 failures, and running parts don't count toward them.
+  claim (result == :too_few_failures) == (fleet.failure_count() < 15)
+  claim before Bands.improve(bands, _) { bands.stand_for(fleet, life) }
+
   if fleet.failure_count() < failures_needed { return :too_few_failures }
 
   bands = Bands.of(fleet, life)

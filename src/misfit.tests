@@ -47,3 +47,100 @@ test "any ages at all get a verdict" (records: List<Record>, extra: Window) {
   fits = fitting.fit(fleet) catch _ { return }
   expect judge(fleet, fits.chosen().1.life) != :too_few_failures
 }
+
+// The rest is a plain version of the check. It takes the records as they're given, and tries each
+// band's factor in turn.
+
+// Returns the x from `low` to `high` at which `is_past` becomes true.
+fn bisect(low: F64, high: F64, is_past: fn(F64) -> Bool) -> F64 {
+  var below = low, above = high
+  for _ in 0..30 {
+    middle = (below + above) / 2.0
+    if is_past(middle) { above = middle } else { below = middle }
+  }
+
+  above
+}
+
+// The life's hazard is the age itself, and then each band's part of that is scaled.
+fn scaled_hazard(age: F64, edges: [F64], factors: [F64]) -> F64 {
+  var total = 0.0
+  for i, factor in factors {
+    total += factor * (age.clamp(edges[i], edges[i + 1]) - edges[i])
+  }
+
+  total
+}
+
+fn plain_log_likelihood(records: [Record], edges: [F64], factors: [F64]) -> F64 {
+  records.sum(record => match record {
+    :failed(age) =>
+      factors[edges.count(edge => edge < age) - 1].ln() - scaled_hazard(age, edges, factors)
+    :running(age) => -scaled_hazard(age, edges, factors)
+    :found_dead(window) => {
+      before = (-scaled_hazard(window.last_ok, edges, factors)).exp()
+      (before - (-scaled_hazard(window.found, edges, factors)).exp()).ln()
+    }
+  })
+}
+
+fn plain_evidence(records: [Record]) -> F64 {
+  worked = records.map(record => match record {
+    :failed(age) => F64(age)
+    :found_dead(window) => F64(window.last_ok)
+    :running(age) => F64(age)
+  })
+
+  inner = [0.2, 0.4, 0.6, 0.8].map(share => {
+    bisect(0.0, 100.0, edge => worked.sum(age => min(age, edge)) > share * worked.sum())
+  })
+
+  edges = [0.0] + inner + [1000.0]
+  var factors = [1.0; 5]
+  as_fitted = plain_log_likelihood(records, edges, factors)
+  for _ in 0..4 {
+    for i in 0..5 {
+      factors[i] = bisect(0.0, 8.0, factor => {
+        var here = copy factors, next = copy factors
+        here[i] = factor
+        next[i] = factor + 1e-6
+        plain_log_likelihood(records, edges, next) < plain_log_likelihood(records, edges, here)
+      })
+    }
+  }
+
+  2.0 * (plain_log_likelihood(records, edges, factors) - as_fitted)
+}
+
+test "a fit turns poor where a plain search finds that the evidence reaches 9.49" {
+  // These parts have about the risk of this life, and are then made to wear out more and more.
+  life = Life { shape: 1.0, anchor_age: 1.0, log_anchor_hazard: 0.0 }
+  window_count = each(0, 1, 3)
+  tipping_shape =
+    bisect(1.0, 4.0, shape => { judge(Fleet.of(worn(shape, window_count)), life) == :poor })
+
+  // The verdict can also turn at a jump, when a failure crosses into another band.
+  expect plain_evidence(worn(tipping_shape - 1e-6, window_count)) < 9.51
+  expect plain_evidence(worn(tipping_shape + 1e-6, window_count)) > 9.48
+}
+
+// Parts with evenly spread lives. One in five is still running, and of the other four,
+// `window_count` were found dead.
+fn worn(shape: F64, window_count: Int) -> List<Record> {
+  List.filled_by(40, i => i).flat_map(i => {
+    life = (-((F64(i) + 0.5) / 40.0).ln()).pow(1.0 / shape)
+    if i % 5 == 4 {
+      running([0.7 * life])
+    } else if i % 5 < window_count {
+      found_dead([(0.8 * life, 1.2 * life)])
+    } else {
+      failed([life])
+    }
+  })
+}
+
+test "luck alone exceeds the evidence that's needed one time in 20" {
+  // This is the upper tail of chi-squared with four degrees of freedom.
+  expect band_count == 5
+  expect ((-evidence_needed / 2.0).exp() * (1.0 + evidence_needed / 2.0)).is_near(0.05, 1e-12)
+}
