@@ -1,4 +1,5 @@
 // Everything that the report says, worked out from the records.
+import ./cautions { Caution }
 import ./fitting { Fits, NoFit }
 import ./misfit { Verdict }
 import ./observed { Point }
@@ -7,7 +8,7 @@ import ./replacement { Advice, Costs }
 
 // A schedule's cost, its saving and the cost of waiting come from three formulas. This checks them
 // against each other on every run, so a report can't show figures that disagree.
-pub data Decision { advice: Advice, run_to_failure_rate: F64 }
+pub data Decision { advice: Advice, run_to_failure_rate: F64, cautions: List<Caution> }
   where advice is not :replace(schedule) or schedule.agrees_with(run_to_failure_rate)
 
 // The verdict and the decision are for the chosen fit.
@@ -88,14 +89,33 @@ pub fn analyze(records: [Record], costs: Costs?) -> Analysis {
     if decision.advice is :replace(schedule) { schedule.cost_rate <= decision.run_to_failure_rate }
   }
 
+  // The advice has just the cautions that it calls for.
+  claim if result.outcome is :fitted(findings) and findings.decision is some(decision) {
+    cautions.are_due(
+      decision.cautions, decision.advice, result.fleet, findings.fits, findings.verdict,
+    )
+  }
+
+  // Nobody is told, without a caution, to keep parts longer than any has been seen to work.
+  claim if result.outcome is :fitted(findings) and findings.decision is some(decision) {
+    if decision.advice is :replace(schedule) {
+      decision.cautions.has(:age_not_reached)
+        == records.all(record => record.age_reached() < schedule.age)
+    }
+  }
+
   fleet = Fleet.of(records)
   fits = fitting.fit(fleet) catch reason { return Analysis { fleet, outcome: :unfitted(reason) } }
   life = fits.chosen().1.life
   curve = observed.curve(fleet)
   verdict = misfit.judge(fleet, life)
-  decision = costs.map(given => Decision {
-    advice: replacement.advise(life, given),
-    run_to_failure_rate: replacement.run_to_failure_rate(life, given),
+  decision = costs.map(given => {
+    advice = replacement.advise(life, given)
+    Decision {
+      advice,
+      run_to_failure_rate: replacement.run_to_failure_rate(life, given),
+      cautions: cautions.for_advice(advice, fleet, fits, verdict),
+    }
   })
 
   Analysis { fleet, outcome: :fitted(Findings { fits, curve, verdict, decision }) }

@@ -1,13 +1,14 @@
 // Words the results for a maintenance planner.
 import unicode
 import ./analysis { Analysis, Decision, Findings }
+import ./cautions { Caution }
 import ./figures { estimate, percent }
 import ./fitting { Fits, Model, NoFit }
 import ./likelihood { Fit }
 import ./misfit
 import ./observed { Point }
 import ./records { Fleet }
-import ./replacement { Advice, Reason }
+import ./replacement { Reason }
 
 const max_survival_rows = 10
 
@@ -20,7 +21,7 @@ pub fn render(analysis: Analysis) -> Text {
       model_choice(findings.fits),
       survival_table(findings),
       fit_check(findings),
-      recommendation(analysis.fleet, findings),
+      recommendation(findings),
     ]
   }
 
@@ -162,31 +163,14 @@ fn advice_lines(decision: Decision) -> List<Text> {
   }
 }
 
-// The reasons to doubt a piece of advice.
-fn cautions(fleet: Fleet, findings: Findings, advice: Advice) -> List<Text> {
-  var doubts = List<Text>()
-  if findings.verdict is :poor {
-    doubts.push("this rests on a model that fits the records poorly")
-  }
-
-  if advice is :replace(schedule) and fleet.ages_reached().all(age => age < schedule.age) {
-    doubts.push("no part has been seen working at that age")
-  }
-
-  hints_at_wear = match findings.fits.weibull {
-    :fitted(weibull) => weibull.life.shape > 1.0
-    :one_failure_age => true
-    :no_later_failures => false
-  }
-
-  if advice is :run_to_failure(:risk_not_rising) and hints_at_wear {
-    doubts.push("wear isn't ruled out, so run this again as more records come in")
-  }
-
-  doubts.map(doubt => "Caution: {doubt}.")
+table doubt(caution: Caution) -> Str {
+  :poor_fit           => "this rests on a model that fits the records poorly"
+  :age_not_reached    => "no part has been seen working at that age"
+  :wear_not_ruled_out => "wear isn't ruled out, so run this again as more records come in"
 }
 
-fn recommendation(fleet: Fleet, findings: Findings) -> Text {
+fn recommendation(findings: Findings) -> Text {
   decision = findings.decision else return "For a recommendation, give --planned and --emergency.\n"
-  (advice_lines(decision) + cautions(fleet, findings, decision.advice)).join("\n") + "\n"
+  cautions = decision.cautions.map(caution => "Caution: {doubt(caution)}.")
+  (advice_lines(decision) + cautions).join("\n") + "\n"
 }

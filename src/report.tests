@@ -104,6 +104,10 @@ test "doubtful advice comes with a caution" {
 
   young = failed([60.0, 70.0, 80.0, 90.0, 95.0]) + running(List.filled(500, 100.0))
   expect report_on(young).contains("Caution: no part has been seen working at that age.")
+
+  // The age is still beyond every failure, but one running part has passed it.
+  tried = report_on(young + running([250.0]))
+  expect 100.0 < number_after(tried, "replace at age ") < 250.0 and not tried.contains("Caution")
 }
 
 // Returns the number that follows these words in a report.
