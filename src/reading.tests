@@ -58,3 +58,27 @@ test "every record that's written is read back once, in order" (records: List<Re
 
   expect parse_records(header + rows.join("")) == records
 }
+
+test "a row that's blank except in another column is refused, and not skipped" {
+  expect parse_records("status,age,note\nfailed,5,\n,,spare\n") fails BadRow {
+    line: 3,
+    problem: :bad_status,
+  }
+}
+
+test "rows with the same name in another column are separate parts" {
+  expect parse_records("pump,status,age\nP1,running,5\n , , \nP1,running,5\n")
+    == [:running(5.0), :running(5.0)]
+}
+
+test "a quote that's never closed refuses the file, and doesn't hide the rows after it" {
+  expect parse_records("status,age,note\nfailed,5,\"seized\nrunning,9,\n") fails csv.ParseError {
+    kind: :unclosed_quote,
+    ..,
+  }
+}
+
+test "spaces around last_ok are ignored" {
+  expect parse_records(" Last_OK ,status,age\n 4 ,found_dead,8\n ,failed,5\n")
+    == [:found_dead(Window { last_ok: 4.0, found: 8.0 }), :failed(5.0)]
+}
