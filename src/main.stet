@@ -29,6 +29,24 @@ fn read_input(file: cli.FileOrDash?) -> Text {
 }
 
 fn main() -> u8 {
+  // Each stage gets just what the one before it gave, so no record is lost or added between them.
+  claim before reading.parse_records(text) { last read_input returned input and input == text }
+  claim before analysis.analyze(records, costs) {
+    last reading.parse_records returned parsed
+      and identical(parsed, records)
+      and any cli.read<Options>(_, _, _, _, _) returned options {
+        costs?.planned == options.planned and costs?.emergency == options.emergency
+      }
+  }
+
+  claim before report.render(shown) {
+    last analysis.analyze returned found and identical(found, shown)
+  }
+
+  claim if result == 0 and report.render called {
+    last report.render returned text and io.printed() == text.bytes
+  }
+
   options = cli.read<Options>("lifetime") catch e { return cli.report(e) }
   text = read_input(options.file) catch e { return io.report(2, "lifetime: {e}") }
   records = reading.parse_records(text) catch e {
