@@ -24,6 +24,10 @@ Options is cli.Cli {
 fn Options.costs(self) -> Costs? { Costs { planned: try @planned, emergency: try @emergency } }
 
 fn read_input(file: cli.FileOrDash?) -> Text {
+  claim if succeeds {
+    last io.Reader.read_all returned bytes and result == bytes.utf8_lossy()
+  }
+
   // Only ASCII cells are used, so a column of notes may be in any encoding that extends it.
   io.reader_or_stdin(file?.path()).read_all().utf8_lossy()
 }

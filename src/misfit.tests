@@ -116,23 +116,25 @@ test "a fit turns poor where a plain search finds that the evidence reaches 9.49
   // These parts have about the risk of this life, and are then made to wear out more and more.
   life = Life { shape: 1.0, anchor_age: 1.0, log_anchor_hazard: 0.0 }
   window_count = each(0, 1, 3)
-  tipping_shape =
-    bisect(1.0, 4.0, shape => { judge(Fleet.of(worn(shape, window_count)), life) == :poor })
+  spread = each(0.05, 0.2)
+  tipping_shape = bisect(1.0, 4.0, shape => {
+    judge(Fleet.of(worn(shape, window_count, spread)), life) == :poor
+  })
 
   // The verdict can also turn at a jump, when a failure crosses into another band.
-  expect plain_evidence(worn(tipping_shape - 1e-6, window_count)) < 9.51
-  expect plain_evidence(worn(tipping_shape + 1e-6, window_count)) > 9.48
+  expect plain_evidence(worn(tipping_shape - 1e-6, window_count, spread)) < 9.51
+  expect plain_evidence(worn(tipping_shape + 1e-6, window_count, spread)) > 9.48
 }
 
 // Parts with evenly spread lives. One in five is still running, and of the other four,
 // `window_count` were found dead.
-fn worn(shape: F64, window_count: Int) -> List<Record> {
+fn worn(shape: F64, window_count: Int, spread: F64) -> List<Record> {
   List.filled_by(40, i => i).flat_map(i => {
     life = (-((F64(i) + 0.5) / 40.0).ln()).pow(1.0 / shape)
     if i % 5 == 4 {
       running([0.7 * life])
     } else if i % 5 < window_count {
-      found_dead([(0.8 * life, 1.2 * life)])
+      found_dead([((1.0 - spread) * life, (1.0 + spread) * life)])
     } else {
       failed([life])
     }

@@ -78,6 +78,9 @@ test "an age has a fourth digit only if three would cost over 0.01% more" {
 test "the best age is given as a round number" {
   // The exact optimum is 493.05.
   expect advise(life_of(2.5, 1000.0), usual_costs) is :replace(schedule) and schedule.age == 493.0
+
+  // Here it's 493.79, and it's never rounded up.
+  expect advise(life_of(2.5, 1001.5), usual_costs) is :replace(later) and later.age == 493.0
 }
 
 test "each reason to run to failure is given" {

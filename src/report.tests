@@ -1,6 +1,6 @@
 import ./records { Record }
 import ./replacement { Costs }
-import ./samples { failed, found_dead, running }
+import ./samples { Small, failed, found_dead, running, small_records }
 
 const usual_costs = Costs { planned: 1.0, emergency: 5.0 }
 
@@ -145,4 +145,47 @@ test "running to failure costs a breakdown for each mean life of the model in us
     waiting = number_after(text, "Running to failure costs ")
     expect (waiting * (mean.to_float() else panic("that's a number"))).is_near(5.0, 0.005)
   }
+}
+
+test "the report opens with the counts, and has no fit or advice without a failure" (
+  smalls: List<Small>,
+) {
+  lines = report_on(small_records(smalls)).lines().map(line => Text(line))
+  failures = smalls.count(small => small is :failure(_))
+  windows = smalls.count(small => small is :window(_, _))
+  survivors = smalls.count(small => small is :survivor(_))
+  expect lines[0].starts_with("{smalls.size} record")
+  expect lines[0].ends_with(": {failures} failed, {windows} found dead, {survivors} still running")
+  expect (lines[1..] == ["", "No fit: no part has failed, so there's no lifetime to estimate."])
+    == (survivors == smalls.size)
+}
+
+expect report_on(running([1e-300]) + found_dead([(0.0, 1e300)]))
+  .ends_with("No fit: these ages are too far apart to calculate with.\n")
+
+test "a slight trend is worded the right way" {
+  for (shape, words) in [(0.9, "Risk falls with age"), (1.1, "Risk rises with age")] {
+    expect model_choice(fitting.fit(samples.simulated(1, 5000, shape, :closely))).starts_with(words)
+  }
+}
+
+test "the age that's printed is the one that was priced, to its last digit" {
+  // These parts fail within a few units of each other, so four digits would be too few.
+  records = failed([123_455.0, 123_456.0, 123_457.0])
+  :fitted(findings) = analysis.analyze(records, usual_costs).outcome else panic("they have a fit")
+  some(:replace(schedule)) = findings.decision?.advice else panic("they wear out")
+  expect schedule.age == 123_440.0
+  expect number_after(report_on(records), "replace at age ") == schedule.age
+}
+
+test "advice with two doubts has both cautions" {
+  // The mean life is 5, and so is the cost of a breakdown.
+  expect report_on(failed(List.filled(15, 5.0))).ends_with("""
+    Recommendation: run to failure.
+    The model's risk doesn't rise with age, so a new part is no safer.
+    Running to failure costs 1 per unit of age.
+    Caution: this rests on a model that fits the records poorly.
+    Caution: wear isn't ruled out, so run this again as more records come in.
+
+    """)
 }
