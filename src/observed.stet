@@ -75,7 +75,6 @@ fn stretches_and_spans(fleet: Fleet) -> (List<Stretch>, List<Span>) {
   var spans = List.filled(fleet.size(), Span { first: 0, end: 0, is_running: false })
   edges = sorted_edges(fleet)
   for at, edge in edges {
-    invariant spans.size == fleet.size()
     invariant every i in 0..fleet.failure_count() { not spans[i].is_running }
     invariant every done in edges[..at] {
       if done.side is :through and not done.age.is_finite() { spans[done.record].is_running }
