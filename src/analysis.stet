@@ -84,7 +84,8 @@ pub fn analyze(records: [Record], costs: Costs?) -> Analysis {
     }
   }
 
-  // The cost that's shown for a schedule is never above the one that's shown for waiting.
+  // The cost that's shown for a schedule is never above the one that's shown for waiting. This
+  // rests on the check in Decision, and keeps that check from being dropped.
   claim if result.outcome is :fitted(findings) and findings.decision is some(decision) {
     if decision.advice is :replace(schedule) { schedule.cost_rate <= decision.run_to_failure_rate }
   }

@@ -43,6 +43,14 @@ pub fn fit(fleet: Fleet) -> Fits {
   claim before Sample.fit_with_shape(sample, _) { sample.stands_for(fleet) }
   claim before Sample.slope(sample, _) { sample.stands_for(fleet) }
 
+  claim if succeeds {
+    any Sample.fit_with_shape returned found { identical(found, result.constant) }
+  }
+
+  claim if succeeds and result.weibull is :fitted(weibull) {
+    any Sample.fit_with_shape returned found { identical(found, weibull) }
+  }
+
   // The other reasons for having no fit are given just when the records call for them.
   claim (fails NoFit.never_seen_working)
     == (fleet.failure_count() > 0 and fleet.records().all(record => record.age_reached() == 0.0))

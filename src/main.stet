@@ -47,7 +47,7 @@ fn main() -> u8 {
     last analysis.analyze returned found and identical(found, shown)
   }
 
-  claim if result == 0 and report.render called {
+  claim if result == 0 and cli.read<Options> never failed {
     last report.render returned text and io.printed() == text.bytes
   }
 

@@ -124,6 +124,8 @@ pub fn advise(life: Life, costs: Costs) -> Advice {
     if found is some(best) and best.relative_cost <= 0.999 { result is :replace(_) }
   }
 
+  claim if result is :out_of_range { best_schedule returned none }
+
   is_rising = life.shape > 1.0
   if not is_rising { return :run_to_failure(:risk_not_rising) }
   if costs.planned >= costs.emergency { return :run_to_failure(:planned_not_cheaper) }
