@@ -19,6 +19,8 @@
 
 ## Other rules
 - One bad row refuses the whole file. No row is skipped, unless all of its cells are blank.
+- A row with more or fewer cells than the header is refused, even if it holds only spaces. An empty
+  line is ignored.
 - Equal rows are separate parts, even if they have the same name in another column.
 - Column names and statuses ignore case, and spaces around a cell are ignored.
 - A failure at age 0 is refused, since no Weibull fit is likeliest then. A part may be running at 0.
@@ -34,4 +36,6 @@
   0.01% of the best. The costs that are shown are for that rounded age.
 - The advice has a caution if the fit is poor, if no part has been seen working at the recommended
   age, or if constant risk was used although the records hint at wear.
+- A failed or running part has been seen working at its `age`, and one found dead at its `last_ok`.
+- An estimate beyond a float's range is shown as "over 1e308" or "under 1e-307".
 - If the best age, or the ratio of the costs, is beyond a float's range, there's no recommendation.

@@ -72,15 +72,45 @@ If a failure's age is only roughly known, such as to the year, enter it as `foun
 - **The recommendation** has the lowest long-run cost, if each replacement is as good as new.
 
 ## How sure it is
-Proved, for any records once they've been read:
-- Each record is counted once, as its own kind, and a running part is never in the failure count.
-- If no part has failed, there's no fit and no recommendation.
-- A schedule is recommended only if there's a Weibull fit whose shape is above 1, so that its risk
-  rises with age, and a planned replacement costs less than a breakdown.
+The proofs are about which records and which model go where, and about the decisions. None of them
+says that a calculated number is right.
 
-Checked on every run: a recommended schedule's calculated cost is below that of running to failure.
+### Proved
+- **Reading.** If a file is accepted, each of its rows has become one record, of the kind that its
+  status names and with the ages in its cells. Only a row whose cells are all blank is skipped.
+- **Counting.** Each record is counted once, as its own kind and with its own ages, and a running
+  part is never in the failure count.
+- **What the statistics are given.** The fits and the fit check get each failure once and each
+  part's time at work once, and a running part only as time at work. The observed curve gets each
+  record once, marked as running just if it is.
+- **No fit.** If no part has failed, there's no fit and no recommendation. "No part has failed",
+  "no part was ever seen working" and "all could be failing at one age" are given as reasons only
+  when the records bear them out.
+- **The model in use** is Weibull just when there's such a fit and its evidence is over 3.84. The
+  fit check, the advice and the cost of running to failure are all worked out from that model, and
+  from the costs that you gave.
+- **A schedule** is recommended only if the Weibull model is in use, its shape is above 1, a planned
+  replacement costs less than a breakdown, and the calculated saving is at least 0.1%. If the search
+  finds a schedule that saves that much, it's recommended.
+- **Each caution** is attached just when it's called for. The one about an untried age is attached
+  just when no part of any kind, including a running one, is known to have reached that age.
+- **The output.** A run that exits with 0, other than for help, has printed just the report that was
+  written from that analysis of its input.
 
-Only tested: reading the CSV, printing the report, and all of the numbers, including how each kind
-of record enters a fit. The fits and the observed curve are compared with published results and with
-plain formulas, the fit check with simulated fleets, and the advice with a plain search. Nothing is
-proved about the C library. A million records take a few seconds.
+### Checked on every run
+A recommended schedule's cost is no higher than that of running to failure, and its saving is the
+gap between those two, to one part in a million. The saving isn't compared if a cost is beyond a
+float's range. If the check ever failed, the program would stop without a report.
+
+### Only tested
+- **Opening the file, and finding its rows and columns.** The proofs start from the rows that Stet's
+  CSV library gives. That every valid file is accepted is also only tested.
+- **All of the numbers,** so also that a fit is the likeliest, that a replacement age is the
+  cheapest, and how wide each found-dead window is taken to be. The fits and the observed curve are
+  compared with published results and with plain formulas, the fit check with a plain version and
+  with simulated fleets, and the advice with a plain search.
+- **The other refusals:** that ages are too far apart, that older parts were found dead no more
+  often, that no schedule is worth searching for, and that the best age is out of range.
+- **The report's words and figures.** The proofs stop at the results that it's written from.
+
+Nothing is proved about the C library. A million records take a few seconds.
