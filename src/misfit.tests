@@ -37,6 +37,21 @@ test "constant risk is called poor when all fail together" {
   expect judge_chosen(Fleet.of(records)) == :poor
 }
 
+test "a poor fit is called poor when most parts were found dead at their one inspection" {
+  // Fifty parts were inspected at each age. A plain search puts the evidence at 9.77.
+  records = [(100.0, 17), (200.0, 46), (400.0, 48), (2000.0, 50)].flat_map(((age, dead)) => {
+    found_dead(List.filled(dead, (0.0, age))) + running(List.filled(50 - dead, age))
+  })
+
+  expect judge_chosen(Fleet.of(records)) == :poor
+}
+
+test "parts that were found dead long after any could have lasted don't hide a poor fit" {
+  life = Life { shape: 1.0, anchor_age: 1.0, log_anchor_hazard: 0.0 }
+  records = failed(List.filled(15, 1.0)) + found_dead(List.filled(each(0, 200_000), (0.0, 1e6)))
+  expect judge(Fleet.of(records), life) == :poor
+}
+
 test "fewer than 15 failures aren't judged, however many parts are running" {
   records = failed(List.filled(14, 5.0)) + running(List.filled(100, 50.0))
   expect judge_chosen(Fleet.of(records)) == :too_few_failures
