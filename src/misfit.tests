@@ -110,21 +110,25 @@ fn plain_evidence(records: [Record]) -> F64 {
     bisect(0.0, 100.0, edge => worked.sum(age => min(age, edge)) > share * worked.sum())
   })
 
-  edges = [0.0] + inner + [1000.0]
+  edges = [0.0] + inner + [F64.infinity()]
   var factors = [1.0; 5]
   as_fitted = plain_log_likelihood(records, edges, factors)
-  for _ in 0..4 {
+  var best = as_fitted
+  loop {
     for i in 0..5 {
-      factors[i] = bisect(0.0, 8.0, factor => {
+      log_factor = bisect(-20.0, 5.0, log_factor => {
         var here = copy factors, next = copy factors
-        here[i] = factor
-        next[i] = factor + 1e-6
+        here[i] = log_factor.exp()
+        next[i] = here[i] * 1.0001
         plain_log_likelihood(records, edges, next) < plain_log_likelihood(records, edges, here)
       })
-    }
-  }
 
-  2.0 * (plain_log_likelihood(records, edges, factors) - as_fitted)
+      factors[i] = log_factor.exp()
+    }
+
+    before = replace(edit best, plain_log_likelihood(records, edges, factors))
+    if best - before < 1e-5 { return 2.0 * (best - as_fitted) }
+  }
 }
 
 test "a fit turns poor where a plain search finds that the evidence reaches 9.49" {
@@ -154,6 +158,52 @@ fn worn(shape: F64, window_count: Int, spread: F64) -> List<Record> {
       failed([life])
     }
   })
+}
+
+// How long after its failure a part was found, in mean lives.
+table Delay    | mean_lives: F64 {
+  soon         | 0.1
+  late         | 3.0
+  very_late    | 100.0
+  far_too_late | 1e6
+}
+
+type Sighting = seen_failing | still_running | seen_before(Delay) | never_seen(Delay)
+type Sightings = List<Sighting> where it.size <= 6
+
+// Parts with evenly spread lives, whose mean is `mean_life`. They take the sightings in turn.
+fn sighted(sightings: [Sighting], mean_life: F64) -> List<Record> {
+  List.filled_by(32, i => i).flat_map(i => {
+    life = -mean_life * ((F64(i) + 0.5) / 32.0).ln()
+    match sightings[i % sightings.size] {
+      :seen_failing => failed([life])
+      :still_running => running([0.7 * life])
+      :seen_before(delay) => found_dead([(0.7 * life, life + delay.mean_lives * mean_life)])
+      :never_seen(delay) => found_dead([(0.0, life + delay.mean_lives * mean_life)])
+    }
+  })
+}
+
+test "however parts were watched, the verdict turns where a plain search says that it should" (
+  first: Delay,
+  others: Sightings,
+) {
+  set_time_limit(120s)
+
+  life = Life { shape: 1.0, anchor_age: 1.0, log_anchor_hazard: 0.0 }
+  sightings = [Sighting.seen_before(first), :seen_failing] + others
+  if Fleet.of(sighted(sightings, 1.0)).failure_count() < 15 { return }
+
+  // The parts' lives are made shorter and shorter, until they no longer suit this one.
+  tipping_ratio = bisect(1.0, 100.0, ratio => {
+    judge(Fleet.of(sighted(sightings, 1.0 / ratio)), life) == :poor
+  })
+
+  for ratio in [tipping_ratio - 1e-6, tipping_ratio + 1e-6] {
+    records = sighted(sightings, 1.0 / ratio)
+    evidence = plain_evidence(records)
+    expect if judge(Fleet.of(records), life) == :poor { evidence > 9.48 } else { evidence < 9.5 }
+  }
 }
 
 test "luck alone exceeds the evidence that's needed one time in 20" {
