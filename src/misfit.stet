@@ -19,8 +19,16 @@ const evidence_needed = 9.487729036781154
 // That percentile is only a fair guide with about three failures in each band.
 pub const failures_needed = 3 * band_count
 
-// Failure is certain after this much hazard, to a float's precision.
-const certain_hazard = 40.0
+// Failure is certain after this much hazard, even in a band whose risk is scaled to almost nothing.
+const certain_hazard = 1e12
+
+// Each band is credited with this share of a failure, so that its best factor is above 0 and is the
+// only best one. That's too little to show in the evidence.
+const token_failure = 1e-5
+
+// The search ends when it can't add this much to the log-likelihood. It has to be well below
+// `token_failure`, which may be all that the first step gains for a factor that's near 0.
+const least_gain = 1e-7
 
 pub type Verdict = consistent | poor | too_few_failures
 
@@ -87,41 +95,93 @@ fn Bands.of(fleet: Fleet, life: Life) -> Bands {
   Bands { failures, exposure: band_exposure(reached), windows }
 }
 
-// Returns the log-likelihood of these factors, less a constant, and factors that are likelier. It's
-// a round of expectation-maximization, in which a window holds one or more Poisson events.
-fn Bands.improve(self, factors: PerBand) -> (F64, PerBand) {
-  chances = failure_chances(@windows.map(overlaps => math.dot(overlaps, factors)))
-  var log_likelihood = math.sum_of(chances, chance => chance.ln()), better = factors
-  for i, factor in factors {
-    failures = F64(@failures[i])
-    log_likelihood -= factor * @exposure
-    if failures > 0.0 { log_likelihood += failures * factor.ln() }
+// A factor for each band's risk, and the records' log-likelihood with those, less a constant.
+data Trial { factors: PerBand, log_likelihood: F64 }
 
-    in_windows = math.sum_of_pairs(@windows, chances, (overlaps, chance) => overlaps[i] / chance)
-    exposure = @exposure + math.sum_of(@windows, overlaps => overlaps[i])
-    better[i] = (failures + factor * in_windows) / exposure
+fn Bands.trial(self, factors: PerBand) -> Trial {
+  chances = failure_chances(@windows.map(overlaps => math.dot(overlaps, factors)))
+  var log_likelihood = math.sum_of(chances, chance => chance.ln())
+  for i, factor in factors {
+    log_likelihood += (F64(@failures[i]) + token_failure) * factor.ln() - factor * @exposure
   }
 
-  (log_likelihood, better)
+  Trial { factors, log_likelihood }
+}
+
+// Returns the log-likelihood's slopes, and its second derivatives negated. Both are for a change in
+// each factor that's measured as a share of that factor.
+fn Bands.derivatives(self, factors: PerBand) -> (PerBand, [PerBand; band_count]) {
+  hazards = @windows.map(overlaps => math.dot(overlaps, factors))
+  chances = failure_chances(hazards)
+  dampings = hazards.map(hazard => (-hazard / 2.0).exp())
+  pulls = List.filled_by(band_count, i => {
+    List.filled_by(@windows.size, at => factors[i] * @windows[at][i] / chances[at] * dampings[at])
+  })
+
+  var slopes = [0.0; band_count], curvatures = [[0.0; band_count]; band_count]
+  for i, factor in factors {
+    failures = F64(@failures[i]) + token_failure
+    slopes[i] = failures + math.dot(pulls[i], dampings) - factor * @exposure
+
+    // Over many windows, a plain sum's rounding could outweigh the token failure.
+    for j in 0..band_count { curvatures[i][j] = math.exact_dot(pulls[i], pulls[j]) }
+    curvatures[i][i] += failures
+  }
+
+  (slopes, curvatures)
+}
+
+// Solves rows * x = values by Gauss-Jordan elimination. The rows have to be positive definite.
+fn solve(take rows: [PerBand; band_count], take values: PerBand) -> PerBand {
+  for i in 0..band_count {
+    for other in 0..band_count {
+      if other == i { continue }
+      ratio = rows[other][i] / rows[i][i]
+      for j in 0..band_count { rows[other][j] -= ratio * rows[i][j] }
+      values[other] -= ratio * values[i]
+    }
+  }
+
+  for i in 0..band_count { values[i] /= rows[i][i] }
+  values
+}
+
+// Returns likelier factors, or none if these are the likeliest. It's a round of Newton's method,
+// which knows how much is left to gain. A slower method's small steps can't be told from the end.
+fn Bands.improve(self, current: Trial) -> Trial? {
+  (slopes, curvatures) = @derivatives(current.factors)
+  changes = solve(curvatures, slopes)
+  promised = math.dot(slopes, changes)
+  if promised.is_nan() { panic("each window has some chance of a failure") }
+
+  // No factor moves by over 90% in a round, so each stays above 0.
+  var step = 1.0
+  for change in changes { step = min(step, 0.9 / change.abs()) }
+
+  while step * promised > least_gain {
+    var factors = current.factors
+    for i, change in changes { factors[i] *= 1.0 + step * change }
+    next = @trial(factors)
+    if next.log_likelihood > current.log_likelihood { return next }
+    step /= 2.0
+  }
+
+  none
 }
 
 pub fn judge(fleet: Fleet, life: Life) -> Verdict {
   // It takes 15 failures, and running parts don't count toward them.
   claim (result == :too_few_failures) == (fleet.failure_count() < 15)
+  claim before Bands.trial(bands, _) { bands.stand_for(fleet, life) }
   claim before Bands.improve(bands, _) { bands.stand_for(fleet, life) }
 
   if fleet.failure_count() < failures_needed { return :too_few_failures }
 
   bands = Bands.of(fleet, life)
-  (as_fitted, first_factors) = bands.improve([1.0; band_count])
-  var factors = first_factors, best = as_fitted
+  as_fitted = bands.trial([1.0; band_count])
+  var best = as_fitted
   loop {
-    (log_likelihood, better) = bands.improve(factors)
-    if 2.0 * (log_likelihood - as_fitted) > evidence_needed { return :poor }
-
-    is_rising = log_likelihood - best > 0.001
-    if not is_rising { return :consistent }
-    best = log_likelihood
-    factors = better
+    best = bands.improve(best) else return :consistent
+    if 2.0 * (best.log_likelihood - as_fitted.log_likelihood) > evidence_needed { return :poor }
   }
 }
