@@ -184,14 +184,23 @@ fn stepped(spans: [Span], survival: [F64]) -> List<F64> {
   survival
 }
 
+// The search for the likeliest curve.
+type Search { survival: List<F64>, is_settled: Bool = false }
+
+fn Search.new(count: Int) -> Search {
+  Search { survival: List.filled_by(count + 1, i => F64(count - i) / F64(count)) }
+}
+
+fn Search.run_round(edit self, spans: [Span]) {
+  next = reshared(spans, stepped(spans, @survival))
+  @is_settled = every i, share in next { share.is_near(@survival[i], tolerance) }
+  @survival = next
+}
+
 fn likeliest_survival(spans: [Span], count: Int) -> List<F64> {
-  var survival = List.filled_by(count + 1, i => F64(count - i) / F64(count))
-  loop {
-    next = reshared(spans, stepped(spans, survival))
-    is_settled = every i in 0..count { next[i].is_near(survival[i], tolerance) }
-    survival = next
-    if is_settled { return survival }
-  }
+  var search = Search.new(count)
+  while not search.is_settled { search.run_round(spans) }
+  search.survival
 }
 
 // Returns the curve at each end of each stretch, in order. Inside a stretch the records don't fix

@@ -82,3 +82,32 @@ test "a large fleet's curve is near its true life" {
     expect survival_at(points, age).is_near((-(age / 100.0).powi(2)).exp(), 0.05)
   }
 }
+
+// How the windows of a fleet overlap. One part in `exact_every` was seen to fail.
+data Layout { width: Width, exact_every: Spacing? }
+type Width = Int where 3 <= it <= 60
+type Spacing = Int where 2 <= it <= 200
+
+test "however a fleet's windows overlap, its likeliest curve is soon found" (layout: Layout) {
+  records = List.filled_by(200, i => i).flat_map(i => {
+    is_exact = layout.exact_every is some(spacing) and i % spacing == 0
+    start = F64(2 * i)
+    if is_exact { failed([start + 1.0]) } else { found_dead([(start, start + F64(layout.width))]) }
+  })
+
+  // Each round reads every record, so it takes few rounds to keep a large fleet from hanging.
+  (stretches, spans) = stretches_and_spans(Fleet.of(records))
+  var search = Search.new(stretches.size)
+  for _ in 0..5 * records.size {
+    if not search.is_settled { search.run_round(spans) }
+  }
+
+  expect search.is_settled
+
+  points = curve(Fleet.of(records))
+  weighted = records.map(record => (record, 1.0 / chance_of(record, points)))
+  for age in 1..=460 {
+    gain = weighted.sum(((record, weight)) => if allows(record, F64(age)) { weight } else { 0.0 })
+    expect gain <= F64(records.size) * (1.0 + 1e-4)
+  }
+}
