@@ -6,9 +6,6 @@
 import math
 import ./records { Fleet, Record }
 
-// The search ends when a round moves no share by more than this.
-const tolerance = 1e-10
-
 // The share of parts that survive to an age.
 pub data Point { age: F64, survival: F64 }
 
@@ -155,6 +152,11 @@ data Pool { total: F64, weight: F64, size: Size }
 
 fn Pool.mean(self) -> F64 { @total / @weight }
 
+// Returns the curve from 1 down to 0 whose inner shares are nearest to the targets.
+fn nearest_curve(targets: [F64], weights: [F64]) -> List<F64> {
+  [1.0] + nearest_falling(targets, weights).map(share => share.clamp(0.0, 1.0)) + [0.0]
+}
+
 // Where Newton's method would move each share, kept in order and between 1 and 0.
 fn newton_target(spans: [Span], survival: [F64]) -> List<F64> {
   var slopes = List.filled(survival.size, 0.0), weights = List.filled(survival.size, 0.0)
@@ -168,33 +170,63 @@ fn newton_target(spans: [Span], survival: [F64]) -> List<F64> {
 
   last = survival.size - 1
   targets = List.filled_by(last - 1, i => survival[i + 1] + slopes[i + 1] / weights[i + 1])
-  [1.0] + nearest_falling(targets, weights[1..last]).map(share => share.clamp(0.0, 1.0)) + [0.0]
+  nearest_curve(targets, weights[1..last])
+}
+
+fn is_likelier(spans: [Span], survival: [F64], than: [F64]) -> Bool {
+  math.sum_of(spans, span => (span.chance(survival) / span.chance(than)).ln()) > 0.0
 }
 
 // One round of the iterative convex minorant method. It goes toward Newton's target, as far as
 // that makes the records likelier. Without it, wide windows take very many rounds to settle.
 fn stepped(spans: [Span], survival: [F64]) -> List<F64> {
   target = newton_target(spans, survival)
-  for step in [1.0, 0.5, 0.25, 0.125] {
+
+  // A whole step makes neighbors swing back and forth, and momentum would feed that.
+  for step in [0.5, 0.25, 0.125] {
     next = List.filled_by(survival.size, i => (1.0 - step) * survival[i] + step * target[i])
-    gain = math.sum_of(spans, span => (span.chance(next) / span.chance(survival)).ln())
-    if gain > 0.0 { return next }
+    if is_likelier(spans, next, than: survival) { return next }
   }
 
   survival
 }
 
-// The search for the likeliest curve.
-type Search { survival: List<F64>, is_settled: Bool = false }
-
-fn Search.new(count: Int) -> Search {
-  Search { survival: List.filled_by(count + 1, i => F64(count - i) / F64(count)) }
+// The search for the likeliest curve. A round moves failures only between overlapping windows, so
+// crossing a long chain of them is slow. Nesterov's momentum cuts the rounds to about their square
+// root. `streak` counts the rounds since the momentum last failed to help.
+type Search {
+  survival: List<F64>,
+  previous: List<F64>,
+  streak: F64 = 0.0,
+  is_settled: Bool = false,
 }
 
+fn Search.new(count: Int) -> Search {
+  survival = List.filled_by(count + 1, i => F64(count - i) / F64(count))
+  Search { survival, previous: survival }
+}
+
+// Where the curve would be if it kept moving as it did in the last round.
+fn Search.carried_on(self) -> List<F64> {
+  momentum = @streak / (@streak + 3.0)
+  targets = List.filled_by(@survival.size - 2, i => {
+    @survival[i + 1] + momentum * (@survival[i + 1] - @previous[i + 1])
+  })
+
+  nearest_curve(targets, List.filled(targets.size, 1.0))
+}
+
+// The search ends when a round moves no share by more than this. A large fleet's slowest changes
+// are each about one part's share, which is too small to print, so it needn't wait for them.
+fn tolerance(record_count: Int) -> F64 { min(1e-11 * F64(record_count), 1e-7) }
+
 fn Search.run_round(edit self, spans: [Span]) {
-  next = reshared(spans, stepped(spans, @survival))
-  @is_settled = every i, share in next { share.is_near(@survival[i], tolerance) }
-  @survival = next
+  ahead = @carried_on()
+  has_helped = is_likelier(spans, ahead, than: @survival)
+  next = reshared(spans, stepped(spans, if has_helped { ahead } else { @survival }))
+  @streak = if has_helped { @streak + 1.0 } else { 1.0 }
+  @is_settled = every i, share in next { share.is_near(@survival[i], tolerance(spans.size)) }
+  @previous = replace(edit @survival, next)
 }
 
 fn likeliest_survival(spans: [Span], count: Int) -> List<F64> {
