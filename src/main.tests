@@ -22,6 +22,18 @@ test "notes in another encoding are ignored" with scenarios {
   })
 }
 
+test "other columns are ignored even if their names look the same" with scenarios {
+  with_tool(() => {
+    write_file("notes.csv", "status,age,note,note\nfailed,5,seized,rebuilt\n")
+
+    // These are two different Russian words, as Excel saves them.
+    names: List<u8> = [0xed, 0xe0, 0xf1, 0xee, 0xf1, ',', 0xec, 0xe5, 0xf1, 0xf2, 0xee]
+    write_file("russian.csv", concat(["status,age,", names, "\nfailed,5,1,2\n"]))
+
+    expect run_command(each("notes.csv", "russian.csv")).stdout.starts_with("1 record: 1 failed")
+  })
+}
+
 test "bad records end with 1, and a missing file with 2" with scenarios {
   with_tool(() => {
     expect run_command("", input: "status,age\nfailed,5\nfailed,soon\n") == CommandResult {
