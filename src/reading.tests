@@ -82,3 +82,43 @@ test "spaces around last_ok are ignored" {
   expect parse_records(" Last_OK ,status,age\n 4 ,found_dead,8\n ,failed,5\n")
     == [:found_dead(Window { last_ok: 4.0, found: 8.0 }), :failed(5.0)]
 }
+
+// With so few names, they often repeat.
+table OtherName | heading: Str {
+  note          | "note"
+  loud_note     | " NOTE"
+  nameless      | ""
+  unreadable    | "\u{fffd}"
+  near_miss     | "age_unit"
+}
+
+// Another column, and where it's put among the rest.
+data OtherColumn { name: OtherName, place: u8 }
+
+test "no other columns change the records" (others: List<OtherColumn>) {
+  var names: List<Text> = ["status", "age", "last_ok"], cells: List<Text> = ["found_dead", "8", "4"]
+  for other in others {
+    at = Int(other.place) % (names.size + 1)
+    names.insert(at, other.name.heading)
+    cells.insert(at, "6")
+  }
+
+  expect parse_records(names.join(",") + "\n" + cells.join(","))
+    == [:found_dead(Window { last_ok: 4.0, found: 8.0 })]
+}
+
+test "a column that's used can't be named twice" {
+  repeated = each("status", " Age", "LAST_OK")
+  expect parse_records("status,age,last_ok,{repeated}\n") fails csv.ParseError {
+    line: 1,
+    kind: :duplicate_column,
+  }
+}
+
+test "a row with more or fewer cells than the header is refused" {
+  row = each("failed,5", "failed,5,,", "  ")
+  expect parse_records("{header}failed,1,\n{row}\n") fails csv.ParseError {
+    line: 3,
+    kind: :wrong_cell_count,
+  }
+}
