@@ -47,9 +47,52 @@ fn parse_record(status: Str, age_cell: Str, last_ok_cell: Str) -> Record {
   :found_dead(parse_window(last_ok_cell, failure_age))
 }
 
+// Where a row has the cells that are used. A file with no found_dead rows needs no last_ok.
+data Columns { count: Size, status: Size, age: Size, last_ok: Size? }
+
+// Other columns are ignored, so only a name that's looked for has to be unique.
+fn find_column(names: [Text], wanted: Str, line: Size) -> Size? {
+  claim if succeeds {
+    every at, name in names { (name == wanted) == (result == at) }
+  }
+
+  at = try names.find_where(name => name == wanted)
+  if names[at + 1..].any(name => name == wanted) {
+    fail csv.ParseError { line, kind: :duplicate_column }
+  }
+
+  at
+}
+
+fn read_header(edit reader: csv.Reader) -> Columns {
+  // It takes exactly one row, and each column is the only one there that has its name.
+  claim csv.Reader.next.calls.size == 1
+  claim if succeeds {
+    result.count == reader.row.size and every at, heading in reader.row {
+      name = heading.trim().lower_ascii()
+      (name == "status") == (result.status == at)
+        and (name == "age") == (result.age == at)
+        and (name == "last_ok") == (result.last_ok == at)
+    }
+  }
+
+  has_header = reader.next()
+  line = reader.line
+  missing = BadRow { line, problem: :missing_column }
+  if not has_header { fail missing }
+
+  names = reader.row.map(name => name.trim().lower_ascii())
+  Columns {
+    count: names.size,
+    status: find_column(names, "status", line) else fail missing,
+    age: find_column(names, "age", line) else fail missing,
+    last_ok: find_column(names, "last_ok", line),
+  }
+}
+
 type Row = part(Record) | blank | end_of_file
 
-fn read_row(edit reader: csv.Reader) -> Row {
+fn read_row(edit reader: csv.Reader, columns: Columns) -> Row {
   // It takes exactly one row, and skips it only if all of its cells are blank.
   claim csv.Reader.next.calls.size == 1
   claim if succeeds {
@@ -61,20 +104,24 @@ fn read_row(edit reader: csv.Reader) -> Row {
   }
 
   claim if succeeds and result is :part(record) {
-    last_ok = reader.get("last_ok") else ""
-    reader.get("status") is some(status)
-      and reader.get("age") is some(age)
+    last_ok = if columns.last_ok is some(at) { reader.row.get(at) else "" } else { "" }
+    reader.row.size == columns.count
+      and reader.row.get(columns.status) is some(status)
+      and reader.row.get(columns.age) is some(age)
       and is_written(record, status.trim().lower_ascii(), age.trim(), last_ok.trim())
   }
 
   if not reader.next() { return :end_of_file }
+  if reader.row.size != columns.count {
+    fail csv.ParseError { line: reader.line, kind: :wrong_cell_count }
+  }
 
   // Spreadsheets save a blank row as a line of commas.
   if reader.row.all(cell => cell.is_blank()) { return :blank }
 
-  status = reader.get("status") else panic("the header has a status column")
-  age = reader.get("age") else panic("the header has an age column")
-  last_ok = reader.get("last_ok") else ""  // A file with no found_dead rows needs no such column.
+  status = reader.row[columns.status]
+  age = reader.row[columns.age]
+  last_ok: Str = if columns.last_ok is some(at) { reader.row[at] } else { "" }
   record = parse_record(status.trim().lower_ascii(), age.trim(), last_ok.trim()) catch problem {
     fail BadRow { line: reader.line, problem }
   }
@@ -93,22 +140,20 @@ pub fn parse_records(text: Str) -> List<Record> {
     identical(result, records_read()) and last read_row returned :end_of_file
   }
 
-  claim csv.named_reader.calls.size == 1
-  claim before csv.named_reader(source, _, _) { source == text }
-  claim never uses csv.Reader.next except [csv.named_reader, read_row]
+  claim csv.reader.calls.size == 1 and read_header.calls.size == 1
+  claim before csv.reader(source, _) { source == text }
+  claim never uses csv.Reader.next except [read_header, read_row]
+  claim before read_row(_, columns) { last read_header returned found and found == columns }
 
   // One bad row refuses the whole file.
   claim if succeeds { read_row never failed }
 
-  var reader = csv.named_reader(text, ',')
-  reader.rename_columns(name => name.trim().lower_ascii())
-  if not reader.names.has("status") or not reader.names.has("age") {
-    fail BadRow { line: reader.line, problem: :missing_column }
-  }
-
+  // A named reader would refuse a file in which two of the other columns have the same name.
+  var reader = csv.reader(text, ',')
+  columns = read_header(edit reader)
   var records = List<Record>()
   loop {
-    match read_row(edit reader) {
+    match read_row(edit reader, columns) {
       :part(record) => records.push(record)
       :blank => {}
       :end_of_file => return records
