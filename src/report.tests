@@ -42,6 +42,13 @@ test "the choice says which way the risk goes, or why that's unknown" {
   expect report_on(found_dead([(0.0, 5.0)]) + running([9.0])).contains("No Weibull fit: older")
 }
 
+test "parts aren't said to fail at one age when some outlasted the rest" {
+  // At the fleet's one inspection, twelve were dead and the rest were working.
+  records = found_dead(List.filled(12, (0.0, 5000.0))) + running(List.filled(28, 5000.0))
+  text = report_on(records)
+  expect text.contains("No Weibull fit") and not text.contains("one and the same age")
+}
+
 test "any records give a report with no NaN or infinity in it" (
   records: List<Record>,
   costs: Costs,
