@@ -49,6 +49,14 @@ test "parts aren't said to fail at one age when some outlasted the rest" {
   expect text.contains("No Weibull fit") and not text.contains("one and the same age")
 }
 
+test "the report says that no part outlived a failure just when none did" (smalls: List<Small>) {
+  records = small_records(smalls) + found_dead([(1.0, 8.0)])
+  fleet = Fleet.of(records)
+  is_outlived = fleet.ages_failed_by().any(dead => fleet.ages_reached().any(age => age > dead))
+  words = "No Weibull fit: no part was seen working beyond an age by which another had failed.\n"
+  expect report_on(records).contains(words) == not is_outlived
+}
+
 test "any records give a report with no NaN or infinity in it" (
   records: List<Record>,
   costs: Costs,
