@@ -29,8 +29,9 @@
 - If every record is a part found dead with `last_ok` 0, or running at 0, there's no fit.
 - There's also no fit if every failure was found dead at over about 1e300 times the greatest age at
   which any part was seen working.
-- There's no Weibull fit if all the parts could fail at one age, or if the only failures are parts
-  found dead with `last_ok` 0 and older ones were dead no more often. Constant risk is used then.
+- There's no Weibull fit if no part was seen working beyond an age by which another had failed, or
+  if the only failures are parts found dead with `last_ok` 0 and older ones were dead no more often.
+  Constant risk is used then.
 - A saving of less than 0.1% counts as a tie, and gets "run to failure".
 - The replacement age is rounded down to the fewest digits, three or more, that keep its cost within
   0.01% of the best. The costs that are shown are for that rounded age.

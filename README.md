@@ -84,7 +84,7 @@ says that a calculated number is right.
   part's time at work once, and a running part only as time at work. The observed curve gets each
   record once, marked as running just if it is.
 - **No fit.** If no part has failed, there's no fit and no recommendation. "No part has failed",
-  "no part was ever seen working" and "all could be failing at one age" are given as reasons only
+  "no part was ever seen working" and "no part outlived a failure" are given as reasons only
   when the records bear them out.
 - **The model in use** is Weibull just when there's such a fit and its evidence is over 3.84. The
   fit check, the advice and the cost of running to failure are all worked out from that model, and

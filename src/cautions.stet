@@ -18,7 +18,7 @@ pub fn for_advice(advice: Advice, fleet: Fleet, fits: Fits, verdict: Verdict) ->
 
   hints_at_wear = match fits.weibull {
     :fitted(weibull) => weibull.life.shape > 1.0
-    :one_failure_age => true
+    :no_failure_outlived => true
     :no_later_failures => false
   }
 
@@ -40,7 +40,7 @@ pub spec fn are_due(
   is_beyond_records = advice is :replace(schedule)
     and every record in fleet.records() { record.age_reached() < schedule.age }
 
-  may_wear = fits.weibull is :one_failure_age
+  may_wear = fits.weibull is :no_failure_outlived
     or (fits.weibull is :fitted(weibull) and weibull.life.shape > 1.0)
 
   cautions.has(:poor_fit) == (verdict == :poor)

@@ -20,8 +20,8 @@ pub type NoFit = no_failures | never_seen_working | out_of_range
 
 pub type WeibullFit =
   | fitted(Fit)
-  | one_failure_age    // All could have failed at one age, so no shape is too steep.
-  | no_later_failures  // Older parts were found dead no more often, so no shape is too flat.
+  | no_failure_outlived  // No part worked beyond a failure's age, so no shape is too steep.
+  | no_later_failures    // Older parts were found dead no more often, so no shape is too flat.
 
 pub type Model = constant | weibull
 
@@ -56,7 +56,7 @@ pub fn fit(fleet: Fleet) -> Fits {
     == (fleet.failure_count() > 0 and fleet.records().all(record => record.age_reached() == 0.0))
 
   claim if succeeds {
-    (result.weibull is :one_failure_age) == not has_outlived_a_failure(fleet)
+    (result.weibull is :no_failure_outlived) == not has_outlived_a_failure(fleet)
   }
 
   if fleet.failure_count() == 0 { fail NoFit.no_failures }
@@ -67,13 +67,13 @@ pub fn fit(fleet: Fleet) -> Fits {
   constant = sample.fit_with_shape(1.0)
   if constant.life.log_anchor_hazard < min_log_hazard { fail NoFit.out_of_range }
 
-  is_one_age = fleet.ages_failed_by().all(age => age >= oldest)
-  Fits { constant, weibull: if is_one_age { :one_failure_age } else { fit_weibull(sample) } }
+  is_outlived = fleet.ages_failed_by().any(age => age < oldest)
+  Fits { constant, weibull: if is_outlived { fit_weibull(sample) } else { :no_failure_outlived } }
 }
 
 // Some part has to have outlived a failure, or the likelihood rises with the shape forever.
 fn fit_weibull(sample: Sample) -> WeibullFit {
-  claim result is not :one_failure_age
+  claim result is not :no_failure_outlived
 
   if sample.slope(min_log_shape.exp()) <= 0.0 { return :no_later_failures }
 

@@ -124,7 +124,7 @@ test "no other Weibull life makes the records likelier" (smalls: List<Small>) {
   }
 }
 
-test "there's no Weibull fit if all could have failed at one age" {
+test "there's no Weibull fit if no part outlived a failure" {
   records = each(
     failed([5.0]),
     failed([5.0, 5.0]) + running([2.0, 5.0]),
@@ -132,7 +132,7 @@ test "there's no Weibull fit if all could have failed at one age" {
     found_dead([(0.0, 5.0)]) + running([5.0]),
   )
 
-  expect fit(Fleet.of(records)).weibull is :one_failure_age
+  expect fit(Fleet.of(records)).weibull is :no_failure_outlived
 }
 
 test "there's no Weibull fit if older parts were found dead no more often" {
@@ -154,7 +154,7 @@ test "parts that were each inspected once get a Weibull fit just when one is lik
   gap = dead.sum(age => age.ln()) / F64(dead.size) - alive.sum(age => age.ln()) / F64(alive.size)
   weibull = fit(Fleet.of(found_dead(dead.map(age => (0.0, age))) + running(alive))).weibull
   if dead.all(found => alive.all(age => age <= found)) {
-    expect weibull is :one_failure_age
+    expect weibull is :no_failure_outlived
   } else if gap < 1e-9 {
     expect weibull is :no_later_failures
   } else {

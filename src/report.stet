@@ -71,7 +71,8 @@ fn fit_table(fits: Fits) -> Text {
 
 fn model_choice(fits: Fits) -> Text {
   match fits.weibull {
-    :one_failure_age => no_weibull("all the parts could be failing at one and the same age")
+    :no_failure_outlived =>
+      no_weibull("no part was seen working beyond an age by which another had failed")
     :no_later_failures => no_weibull("older parts were found dead no more often than younger ones")
     :fitted(weibull) => {
       trend = if weibull.life.shape > 1.0 { "rises" } else { "falls" }

@@ -38,7 +38,7 @@ test "both fits are shown, and then the choice" {
 test "the choice says which way the risk goes, or why that's unknown" {
   expect model_choice(fitting.fit(samples.bearings())).starts_with("Risk rises with age")
   expect report_on(failed([1.0, 2.0, 30.0, 900.0, 50_000.0])).contains("Risk falls with age")
-  expect report_on(failed([5.0])).contains("No Weibull fit: all the parts could")
+  expect report_on(failed([5.0])).contains("No Weibull fit: no part was seen")
   expect report_on(found_dead([(0.0, 5.0)]) + running([9.0])).contains("No Weibull fit: older")
 }
 
