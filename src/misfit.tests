@@ -52,6 +52,13 @@ test "parts that were found dead long after any could have lasted don't hide a p
   expect judge(Fleet.of(records), life) == :poor
 }
 
+test "parts that were found dead very late don't hide that none fails in the last band" {
+  // Five failures are due in each band, and the last has none, which puts the evidence at 10.
+  life = Life { shape: 1.0, anchor_age: 1000.0, log_anchor_hazard: 0.0 }
+  records = failed(List.filled_by(20, i => F64(i) + 0.5)) + running(List.filled(1000, 25.0))
+  expect judge(Fleet.of(records + found_dead(List.filled(each(0, 100), (0.0, 1e9)))), life) == :poor
+}
+
 test "fewer than 15 failures aren't judged, however many parts are running" {
   records = failed(List.filled(14, 5.0)) + running(List.filled(100, 50.0))
   expect judge_chosen(Fleet.of(records)) == :too_few_failures
