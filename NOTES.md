@@ -1,12 +1,19 @@
 # Notes
 
 ## Open questions about the spec
+- **What should the advice be when the records show sudden wear-out, but give no Weibull fit?** If
+  50 pumps were all working at 900 hours and dead by 1,000, no shape is likeliest. Constant risk is
+  used, so the advice is "run to failure", with a caution that wear isn't ruled out. At costs of 1
+  and 50, replacing at 900 would be 47 times cheaper. The alternatives are to give no advice, or to
+  advise from the observed curve, which the spec's rule about level risk seems to forbid.
 - **Which of the two fits is the advice based on?** The spec doesn't say. The Weibull fit is used
   only if it beats constant risk in a likelihood-ratio test at the 5% level. So a few failures that
   merely hint at wear get "run to failure", and the report says why.
 - **Should a poor fit withhold the advice?** Here it doesn't. The advice comes with a warning.
 - **Is the emergency cost a total or a surcharge?** It's taken as the whole cost of one breakdown,
   including the new part.
+- **Should a line of only spaces be skipped?** It refuses the file as a short row, and the message
+  gives its line. Skipping it would lose no record.
 
 ## Rules that must always hold
 1. A part that's still running is never counted as a failure.
@@ -19,8 +26,10 @@
 
 ## Other rules
 - One bad row refuses the whole file. No row is skipped, unless all of its cells are blank.
-- A row with more or fewer cells than the header is refused, even if it holds only spaces. An empty
-  line is ignored.
+- A row with more or fewer cells than the header is refused. An empty line is ignored.
+- The file has to be strict CSV with commas, even in the other columns. So a note such as `6" pump`
+  has to be quoted.
+- `status`, `age` and `last_ok` may each name only one column. Other names may repeat.
 - Equal rows are separate parts, even if they have the same name in another column.
 - Column names and statuses ignore case, and spaces around a cell are ignored.
 - A failure at age 0 is refused, since no Weibull fit is likeliest then. A part may be running at 0.

@@ -68,7 +68,8 @@ If a failure's age is only roughly known, such as to the year, enter it as `foun
 - **Observed** survival uses no model. It's Turnbull's estimate, which is the Kaplan-Meier curve if
   no part was found dead. It's rough at ages that few parts have reached.
 - **The fit check** asks whether the model in use needs its risk adjusted in any of five bands of
-  age. It calls a right model poor about one time in 20.
+  age. It calls a right model poor at most about one time in 20, and often nearer one in 100. A pass
+  is weak evidence when failures are few, or when parts were inspected only once or at few ages.
 - **The recommendation** has the lowest long-run cost, if each replacement is as good as new.
 
 ## How sure it is
@@ -77,12 +78,14 @@ says that a calculated number is right.
 
 ### Proved
 - **Reading.** If a file is accepted, each of its rows has become one record, of the kind that its
-  status names and with the ages in its cells. Only a row whose cells are all blank is skipped.
+  status names and with the ages in its cells. Each cell is taken from the only column that has that
+  name. Only a row whose cells are all blank is skipped.
 - **Counting.** Each record is counted once, as its own kind and with its own ages, and a running
   part is never in the failure count.
-- **What the statistics are given.** The fits and the fit check get each failure once and each
-  part's time at work once, and a running part only as time at work. The observed curve gets each
-  record once, marked as running just if it is.
+- **What the statistics are given.** The fits get each failure once and each part's time at work
+  once, and a running part only as time at work. The fit check gets each part's time at work once,
+  and the right number of failures. The observed curve gets one entry for each record, marked as
+  running just if that part is.
 - **No fit.** If no part has failed, there's no fit and no recommendation. "No part has failed",
   "no part was ever seen working" and "no part outlived a failure" are given as reasons only
   when the records bear them out.
@@ -103,8 +106,10 @@ gap between those two, to one part in a million. The saving isn't compared if a 
 float's range. If the check ever failed, the program would stop without a report.
 
 ### Only tested
-- **Opening the file, and finding its rows and columns.** The proofs start from the rows that Stet's
-  CSV library gives. That every valid file is accepted is also only tested.
+- **Opening the file, and finding its rows.** The proofs start from the rows that Stet's CSV library
+  gives. That every valid file is accepted, and gets a report, is also only tested.
+- **The ages at which the fit check and the observed curve place each failure,** and that the
+  statistics make the right use of what they're given.
 - **All of the numbers,** so also that a fit is the likeliest, that a replacement age is the
   cheapest, and how wide each found-dead window is taken to be. The fits and the observed curve are
   compared with published results and with plain formulas, the fit check with a plain version and
@@ -113,4 +118,5 @@ float's range. If the check ever failed, the program would stop without a report
   often, that no schedule is worth searching for, and that the best age is out of range.
 - **The report's words and figures.** The proofs stop at the results that it's written from.
 
-Nothing is proved about the C library. A million records take a few seconds.
+Nothing is proved about the C library. A million records take about a second, or up to about 20 if
+many were found dead.
