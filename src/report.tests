@@ -42,6 +42,14 @@ test "the choice says which way the risk goes, or why that's unknown" {
   expect report_on(found_dead([(0.0, 5.0)]) + running([9.0])).contains("No Weibull fit: older")
 }
 
+test "a figure that rounds to zero has no minus sign" {
+  // When the best shape is 1, rounding can leave the Weibull fit a hair less likely.
+  constant = Fit { ..fitting.fit(samples.bearings()).constant, log_likelihood: -0.001 }
+  fits = Fits { constant, weibull: :fitted(Fit { ..constant, log_likelihood: -0.001 - 1e-15 }) }
+  expect model_choice(fits).contains("The evidence for a change is 0.00,")
+  expect not fit_table(fits).contains("-0.00")
+}
+
 test "parts aren't said to fail at one age when some outlasted the rest" {
   // At the fleet's one inspection, twelve were dead and the rest were working.
   records = found_dead(List.filled(12, (0.0, 5000.0))) + running(List.filled(28, 5000.0))
