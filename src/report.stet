@@ -55,7 +55,7 @@ fn fit_row(model: Model, fit: Fit) -> List<Text> {
     estimate(life.scale()),
     estimate(life.median()),
     estimate(life.mean()),
-    fit.log_likelihood.to_fixed(2),
+    fit.log_likelihood.round_to(2).to_fixed(2),
   ]
 }
 
@@ -81,7 +81,7 @@ fn model_choice(fits: Fits) -> Text {
         :constant => "The records don't show that risk changes with age, so constant risk is used."
       }
 
-      evidence = fits.evidence_for(weibull).to_fixed(2)
+      evidence = fits.evidence_for(weibull).round_to(2).to_fixed(2)
       needed = fitting.evidence_needed.to_fixed(2)
       "{choice}\nThe evidence for a change is {evidence}, and over {needed} is taken as real.\n"
     }
