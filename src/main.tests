@@ -91,3 +91,71 @@ test "the example gives its whole report" with scenarios {
       == CommandResult { stdout: pumps_report.utf8_lossy() }
   })
 }
+
+test "sudden wear-out gets no advice, though the fit is poor" with scenarios {
+  input = "status,age,last_ok\n" + "found_dead,1000,900\n".repeat(50)
+  report = """
+    50 records: 0 failed, 50 found dead, 0 still running
+
+    Model          Shape  Scale  Median life  Mean life  Log-likelihood
+    Constant risk      1  949.1        657.9      949.1         -162.54
+
+    No Weibull fit: no part was seen working beyond an age by which another had failed.
+    Constant risk is used instead.
+
+    Share of parts surviving
+     Age  Observed  Constant risk
+     900    100.0%          38.7%
+    1000      0.0%          34.9%
+
+    Fit check: POOR. The records differ from the model more than luck would explain.
+    The widest gap is at age 900: 100.0% observed, 38.7% fitted.
+
+    No recommendation: these records can't measure how risk changes with age.
+    Wear isn't ruled out, so a schedule might cost less than waiting.
+
+    """
+
+  with_tool(() => {
+    expect run_command("--planned 1 --emergency 50", input: input)
+      == CommandResult { stdout: report }
+  })
+}
+
+test "a failure that no part outlived gets advice only if planning is no cheaper" with scenarios {
+  input = "status,age,last_ok\nfailed,1000,\nrunning,300,\nrunning,800,\n"
+  findings = """
+    3 records: 1 failed, 0 found dead, 2 still running
+
+    Model          Shape  Scale  Median life  Mean life  Log-likelihood
+    Constant risk      1   2100         1456       2100           -8.65
+
+    No Weibull fit: no part was seen working beyond an age by which another had failed.
+    Constant risk is used instead.
+
+    Share of parts surviving
+     Age  Observed  Constant risk
+    1000      0.0%          62.1%
+
+    Fit check: too few failures to judge, which takes 15.
+    The widest gap is at age 1000: 0.0% observed, 62.1% fitted.
+    """
+
+  no_advice = """
+    No recommendation: these records can't measure how risk changes with age.
+    Wear isn't ruled out, so a schedule might cost less than waiting.
+    """
+
+  advice = """
+    Recommendation: run to failure.
+    The model's risk doesn't rise with age, so a new part is no safer.
+    Running to failure costs 3.571 per unit of age.
+    Caution: wear isn't ruled out, so run this again as more records come in.
+    """
+
+  (planned, ending) = each((7500, advice), (1200, no_advice))
+  with_tool(() => {
+    expect run_command("--planned {planned} --emergency 7500", input: input)
+      == CommandResult { stdout: "{findings}\n\n{ending}\n" }
+  })
+}
