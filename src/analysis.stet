@@ -84,6 +84,15 @@ pub fn analyze(records: [Record], costs: Costs?) -> Analysis {
     }
   }
 
+  // If no part outlived a failure, risk might rise as steeply as you like. So unless a planned
+  // replacement is no cheaper, nobody is advised either way.
+  claim if result.outcome is :fitted(findings) and findings.decision is some(decision) {
+    if decision.advice is :replace(_) | :run_to_failure(_) {
+      fitting.has_outlived_a_failure(result.fleet)
+        or (costs is some(given) and given.planned >= given.emergency)
+    }
+  }
+
   // The cost that's shown for a schedule is never above the one that's shown for waiting. This
   // rests on the check in Decision, and keeps that check from being dropped.
   claim if result.outcome is :fitted(findings) and findings.decision is some(decision) {

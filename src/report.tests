@@ -212,3 +212,25 @@ test "advice with two doubts has both cautions" {
 
     """)
 }
+
+const cannot_tell = """
+
+
+  No recommendation: these records can't measure how risk changes with age.
+  Wear isn't ruled out, so a schedule might cost less than waiting.
+
+  """
+
+test "there's no advice just when no part outlived a failure and planned work is cheaper" (
+  smalls: List<Small>,
+) {
+  records = small_records(smalls) + found_dead([(1.0, 8.0)])
+  fleet = Fleet.of(records)
+  is_outlived = fleet.ages_failed_by().any(dead => fleet.ages_reached().any(age => age > dead))
+  for planned in [1.0, 4.999, 5.0, 9.0] {
+    text = report_on(records, Costs { planned, emergency: 5.0 })
+    has_advice = is_outlived or planned >= 5.0
+    expect text.contains("Recommendation: ") == has_advice
+    expect text.ends_with(cannot_tell) != has_advice
+  }
+}
