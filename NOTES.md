@@ -1,11 +1,6 @@
 # Notes
 
 ## Open questions about the spec
-- **What should the advice be when the records show sudden wear-out, but give no Weibull fit?** If
-  50 pumps were all working at 900 hours and dead by 1,000, no shape is likeliest. Constant risk is
-  used, so the advice is "run to failure", with a caution that wear isn't ruled out. At costs of 1
-  and 50, replacing at 900 would be 47 times cheaper. The alternatives are to give no advice, or to
-  advise from the observed curve, which the spec's rule about level risk seems to forbid.
 - **Which of the two fits is the advice based on?** The spec doesn't say. The Weibull fit is used
   only if it beats constant risk in a likelihood-ratio test at the 5% level. So a few failures that
   merely hint at wear get "run to failure", and the report says why.
@@ -23,6 +18,8 @@
 5. I'm never told to follow a schedule that costs more than waiting for breakdowns.
 6. A fit is the one that makes my records most likely. If there's no such fit, I'm told so, and
    not given a made-up number.
+7. If no part outlived a failure and planned work is cheaper, I'm given no recommendation either
+   way.
 
 ## Other rules
 - One bad row refuses the whole file. No row is skipped, unless all of its cells are blank.
@@ -41,6 +38,8 @@
 - There's no Weibull fit if no part was seen working beyond an age by which another had failed, or
   if the only failures are parts found dead with `last_ok` 0 and older ones were dead no more often.
   Constant risk is used then.
+- If no part outlived a failure and planned work is cheaper, the report ends by saying that the
+  records can't tell, with no cost or caution, however few they are and whatever the fit check says.
 - A saving of less than 0.1% counts as a tie, and gets "run to failure".
 - The replacement age is rounded down to the fewest digits, three or more, that keep its cost within
   0.01% of the best. The costs that are shown are for that rounded age.

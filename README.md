@@ -71,6 +71,10 @@ If a failure's age is only roughly known, such as to the year, enter it as `foun
   age. It calls a right model poor at most about one time in 20, and often nearer one in 100. A pass
   is weak evidence when failures are few, or when parts were inspected only once or at few ages.
 - **The recommendation** has the lowest long-run cost, if each replacement is as good as new.
+- **There's no recommendation if no part outlived a failure** and a planned replacement is the
+  cheaper kind. Such records can't measure how risk changes with age, even if they suggest sudden
+  wear-out, as when 50 pumps all worked at 900 hours and were dead by 1,000. If a planned
+  replacement is no cheaper, running to failure is right whatever the risk, and is recommended.
 
 ## How sure it is
 The proofs are about which records and which model go where, and about the decisions. None of them
@@ -95,6 +99,9 @@ says that a calculated number is right.
 - **A schedule** is recommended only if the Weibull model is in use, its shape is above 1, a planned
   replacement costs less than a breakdown, and the calculated saving is at least 0.1%. If the search
   finds a schedule that saves that much, it's recommended.
+- **No advice.** If no part outlived a failure and a planned replacement costs less than a
+  breakdown, neither a schedule nor running to failure is recommended. The records are never said to
+  be unable to tell otherwise.
 - **Each caution** is attached just when it's called for. The one about an untried age is attached
   just when no part of any kind, including a running one, is known to have reached that age.
 - **The output.** A run that exits with 0, other than for help, has printed just the report that was

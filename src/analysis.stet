@@ -11,8 +11,13 @@ import ./replacement { Advice, Costs }
 pub data Decision { advice: Advice, run_to_failure_rate: F64, cautions: List<Caution> }
   where advice is not :replace(schedule) or schedule.agrees_with(run_to_failure_rate)
 
-// The verdict and the decision are for the chosen fit.
-pub data Findings { fits: Fits, curve: List<Point>, verdict: Verdict, decision: Decision? }
+pub type Conclusion =
+  | decided(Decision)
+  | no_costs
+  | cannot_tell  // A schedule might pay, but the records can't measure how risk changes with age.
+
+// The verdict and any decision are for the chosen fit.
+pub data Findings { fits: Fits, curve: List<Point>, verdict: Verdict, conclusion: Conclusion }
 
 pub type Outcome = fitted(Findings) | unfitted(NoFit)
 pub data Analysis { fleet: Fleet, outcome: Outcome }
@@ -44,8 +49,15 @@ pub fn analyze(records: [Record], costs: Costs?) -> Analysis {
     any fitting.fit(fleet) failed cause { identical(fleet, result.fleet) and cause == reason }
   }
 
-  // A fit comes with a decision exactly when costs are given.
-  claim if result.outcome is :fitted(findings) { (findings.decision is none) == (costs is none) }
+  // A fit comes with a decision exactly when costs are given, unless the records can't tell.
+  claim if result.outcome is :fitted(findings) {
+    (findings.conclusion is :no_costs) == (costs is none)
+  }
+
+  claim if result.outcome is :fitted(findings) and costs is some(given) {
+    (findings.conclusion is :cannot_tell)
+      == (findings.fits.weibull is :no_failure_outlived and given.planned < given.emergency)
+  }
 
   // The fit check, the advice and the cost of running to failure are all for the model in use.
   claim if result.outcome is :fitted(findings) {
@@ -56,7 +68,7 @@ pub fn analyze(records: [Record], costs: Costs?) -> Analysis {
     }
   }
 
-  claim if result.outcome is :fitted(findings) and findings.decision is some(decision) {
+  claim if result.outcome is :fitted(findings) and findings.conclusion is :decided(decision) {
     any replacement.advise(life, given) returned advice {
       identical(life, findings.fits.life_in_use())
         and costs == given
@@ -64,7 +76,7 @@ pub fn analyze(records: [Record], costs: Costs?) -> Analysis {
     }
   }
 
-  claim if result.outcome is :fitted(findings) and findings.decision is some(decision) {
+  claim if result.outcome is :fitted(findings) and findings.conclusion is :decided(decision) {
     any replacement.run_to_failure_rate(life, given) returned rate {
       identical(life, findings.fits.life_in_use())
         and costs == given
@@ -74,7 +86,7 @@ pub fn analyze(records: [Record], costs: Costs?) -> Analysis {
 
   // A schedule is recommended only if the Weibull model is the one in use, its risk rises with age,
   // and a planned replacement is the cheaper kind.
-  claim if result.outcome is :fitted(findings) and findings.decision is some(decision) {
+  claim if result.outcome is :fitted(findings) and findings.conclusion is :decided(decision) {
     if decision.advice is :replace(_) {
       findings.fits.shows_change()
         and findings.fits.weibull is :fitted(weibull)
@@ -86,7 +98,7 @@ pub fn analyze(records: [Record], costs: Costs?) -> Analysis {
 
   // If no part outlived a failure, risk might rise as steeply as you like. So unless a planned
   // replacement is no cheaper, nobody is advised either way.
-  claim if result.outcome is :fitted(findings) and findings.decision is some(decision) {
+  claim if result.outcome is :fitted(findings) and findings.conclusion is :decided(decision) {
     if decision.advice is :replace(_) | :run_to_failure(_) {
       fitting.has_outlived_a_failure(result.fleet)
         or (costs is some(given) and given.planned >= given.emergency)
@@ -95,19 +107,19 @@ pub fn analyze(records: [Record], costs: Costs?) -> Analysis {
 
   // The cost that's shown for a schedule is never above the one that's shown for waiting. This
   // rests on the check in Decision, and keeps that check from being dropped.
-  claim if result.outcome is :fitted(findings) and findings.decision is some(decision) {
+  claim if result.outcome is :fitted(findings) and findings.conclusion is :decided(decision) {
     if decision.advice is :replace(schedule) { schedule.cost_rate <= decision.run_to_failure_rate }
   }
 
   // The advice has just the cautions that it calls for.
-  claim if result.outcome is :fitted(findings) and findings.decision is some(decision) {
+  claim if result.outcome is :fitted(findings) and findings.conclusion is :decided(decision) {
     cautions.are_due(
       decision.cautions, decision.advice, result.fleet, findings.fits, findings.verdict,
     )
   }
 
   // Nobody is told, without a caution, to keep parts longer than any has been seen to work.
-  claim if result.outcome is :fitted(findings) and findings.decision is some(decision) {
+  claim if result.outcome is :fitted(findings) and findings.conclusion is :decided(decision) {
     if decision.advice is :replace(schedule) {
       decision.cautions.has(:age_not_reached)
         == records.all(record => record.age_reached() < schedule.age)
@@ -116,17 +128,23 @@ pub fn analyze(records: [Record], costs: Costs?) -> Analysis {
 
   fleet = Fleet.of(records)
   fits = fitting.fit(fleet) catch reason { return Analysis { fleet, outcome: :unfitted(reason) } }
-  life = fits.chosen().1.life
   curve = observed.curve(fleet)
-  verdict = misfit.judge(fleet, life)
-  decision = costs.map(given => {
-    advice = replacement.advise(life, given)
-    Decision {
-      advice,
-      run_to_failure_rate: replacement.run_to_failure_rate(life, given),
-      cautions: cautions.for_advice(advice, fleet, fits, verdict),
-    }
-  })
+  verdict = misfit.judge(fleet, fits.chosen().1.life)
+  conclusion = if costs is some(given) { conclude(fleet, fits, verdict, given) } else { :no_costs }
+  Analysis { fleet, outcome: :fitted(Findings { fits, curve, verdict, conclusion }) }
+}
 
-  Analysis { fleet, outcome: :fitted(Findings { fits, curve, verdict, decision }) }
+fn conclude(fleet: Fleet, fits: Fits, verdict: Verdict, costs: Costs) -> Conclusion {
+  // Constant risk is only a stand-in here. If planned work is no cheaper, the risk doesn't matter.
+  if fits.weibull is :no_failure_outlived and costs.planned < costs.emergency {
+    return :cannot_tell
+  }
+
+  life = fits.chosen().1.life
+  advice = replacement.advise(life, costs)
+  :decided(Decision {
+    advice,
+    run_to_failure_rate: replacement.run_to_failure_rate(life, costs),
+    cautions: cautions.for_advice(advice, fleet, fits, verdict),
+  })
 }

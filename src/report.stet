@@ -1,6 +1,6 @@
 // Words the results for a maintenance planner.
 import unicode
-import ./analysis { Analysis, Decision, Findings }
+import ./analysis { Analysis, Conclusion, Decision, Findings }
 import ./cautions { Caution }
 import ./figures { estimate, percent }
 import ./fitting { Fits, Model, NoFit }
@@ -21,7 +21,7 @@ pub fn render(analysis: Analysis) -> Text {
       model_choice(findings.fits),
       survival_table(findings),
       fit_check(findings),
-      recommendation(findings),
+      recommendation(findings.conclusion),
     ]
   }
 
@@ -170,8 +170,16 @@ table doubt(caution: Caution) -> Str {
   :wear_not_ruled_out => "wear isn't ruled out, so run this again as more records come in"
 }
 
-fn recommendation(findings: Findings) -> Text {
-  decision = findings.decision else return "For a recommendation, give --planned and --emergency.\n"
-  cautions = decision.cautions.map(caution => "Caution: {doubt(caution)}.")
-  (advice_lines(decision) + cautions).join("\n") + "\n"
+fn recommendation(conclusion: Conclusion) -> Text {
+  lines: List<Text> = match conclusion {
+    :no_costs => ["For a recommendation, give --planned and --emergency."]
+    :cannot_tell => [
+      "No recommendation: these records can't measure how risk changes with age.",
+      "Wear isn't ruled out, so a schedule might cost less than waiting.",
+    ]
+    :decided(decision) =>
+      advice_lines(decision) + decision.cautions.map(caution => "Caution: {doubt(caution)}.")
+  }
+
+  lines.join("\n") + "\n"
 }

@@ -3,6 +3,7 @@ import ./replacement { Costs }
 import ./samples { Small, failed, found_dead, running, small_records }
 
 const usual_costs = Costs { planned: 1.0, emergency: 5.0 }
+const equal_costs = Costs { planned: 5.0, emergency: 5.0 }
 
 fn report_on(records: [Record], costs: Costs? = usual_costs) -> Text {
   render(analysis.analyze(records, costs))
@@ -122,8 +123,10 @@ test "falling risk gets no schedule, however dear a breakdown is" {
 }
 
 test "doubtful advice comes with a caution" {
-  expect report_on(failed(List.filled(15, 5.0))).contains("Caution: this rests on a model")
-  expect report_on(failed(each([5.0, 5.0], [5.0, 20.0]))).contains("Caution: wear isn't ruled out")
+  expect report_on(failed(List.filled(15, 5.0)), equal_costs)
+    .contains("Caution: this rests on a model")
+  expect report_on(failed([5.0, 5.0]), equal_costs).contains("Caution: wear isn't ruled out")
+  expect report_on(failed([5.0, 20.0])).contains("Caution: wear isn't ruled out")
 
   young = failed([60.0, 70.0, 80.0, 90.0, 95.0]) + running(List.filled(500, 100.0))
   expect report_on(young).contains("Caution: no part has been seen working at that age.")
@@ -196,14 +199,15 @@ test "the age that's printed is the one that was priced, to its last digit" {
   // These parts fail within a few units of each other, so four digits would be too few.
   records = failed([123_455.0, 123_456.0, 123_457.0])
   :fitted(findings) = analysis.analyze(records, usual_costs).outcome else panic("they have a fit")
-  some(:replace(schedule)) = findings.decision?.advice else panic("they wear out")
+  :decided(decision) = findings.conclusion else panic("costs were given")
+  :replace(schedule) = decision.advice else panic("they wear out")
   expect schedule.age == 123_440.0
   expect number_after(report_on(records), "replace at age ") == schedule.age
 }
 
 test "advice with two doubts has both cautions" {
   // The mean life is 5, and so is the cost of a breakdown.
-  expect report_on(failed(List.filled(15, 5.0))).ends_with("""
+  expect report_on(failed(List.filled(15, 5.0)), equal_costs).ends_with("""
     Recommendation: run to failure.
     The model's risk doesn't rise with age, so a new part is no safer.
     Running to failure costs 1 per unit of age.
@@ -233,4 +237,9 @@ test "there's no advice just when no part outlived a failure and planned work is
     expect text.contains("Recommendation: ") == has_advice
     expect text.ends_with(cannot_tell) != has_advice
   }
+}
+
+test "if older parts were found dead no more often, the advice is to run to failure" {
+  expect report_on(found_dead([(0.0, 5.0)]) + running([9.0]))
+    .contains("Recommendation: run to failure.\nThe model's risk doesn't rise with age")
 }
