@@ -1,14 +1,7 @@
 # Notes
 
 ## Open questions about the spec
-- **Which of the two fits is the advice based on?** The spec doesn't say. The Weibull fit is used
-  only if it beats constant risk in a likelihood-ratio test at the 5% level. So a few failures that
-  merely hint at wear get "run to failure", and the report says why.
-- **Should a poor fit withhold the advice?** Here it doesn't. The advice comes with a warning.
-- **Is the emergency cost a total or a surcharge?** It's taken as the whole cost of one breakdown,
-  including the new part.
-- **Should a line of only spaces be skipped?** It refuses the file as a short row, and the message
-  gives its line. Skipping it would lose no record.
+None.
 
 ## Rules that must always hold
 1. A part that's still running is never counted as a failure.
@@ -20,10 +13,17 @@
    not given a made-up number.
 7. If no part outlived a failure and planned work is cheaper, I'm given no recommendation either
    way.
+8. No replacement age is ever named, even as an "if", from a fit whose risk stays level or falls,
+   and I'm never shown that "if" saving without its cost under constant risk.
+9. A row with anything written in it is counted once or refuses the file.
 
 ## Other rules
-- One bad row refuses the whole file. No row is skipped, unless all of its cells are blank.
-- A row with more or fewer cells than the header is refused. An empty line is ignored.
+- One bad row refuses the whole file.
+- A row whose cells are all empty, or only spaces and tabs, is skipped, however many cells it has
+  and even before the header. Skipped lines still count in a message's line number.
+- Any other row with more or fewer cells than the header is refused.
+- A row of other white space, such as no-break spaces, is skipped only if it comes after the header
+  and has as many cells.
 - The file has to be strict CSV with commas, even in the other columns. So a note such as `6" pump`
   has to be quoted.
 - `status`, `age` and `last_ok` may each name only one column. Other names may repeat.
@@ -40,6 +40,12 @@
   Constant risk is used then.
 - If no part outlived a failure and planned work is cheaper, the report ends by saying that the
   records can't tell, with no cost or caution, however few they are and whatever the fit check says.
+- The Weibull fit is used only if it beats constant risk in a likelihood-ratio test at the 5% level.
+- If constant risk is used, but the Weibull fit would have given a schedule, two lines after the
+  cautions say what's at stake. One has the age and the saving that its recommendation would have
+  shown. The other has what replacing at that rounded age adds to the cost of running to failure,
+  with both under constant risk. That may be over 100%. The advice is still "run to failure".
+- A poor fit doesn't withhold the advice.
 - A saving of less than 0.1% counts as a tie, and gets "run to failure".
 - The replacement age is rounded down to the fewest digits, three or more, that keep its cost within
   0.01% of the best. The costs that are shown are for that rounded age.
