@@ -47,7 +47,8 @@ It exits with 0 after a report, even one with no fit, 1 for a bad record, 2 for 
 unreadable file, and 3 if the output was lost.
 
 ## The records
-A CSV file with one row for each part's life. Ages are in any one unit. Other columns are ignored.
+A CSV file with one row for each part's life. Ages are in any one unit. Other columns are ignored,
+and so are rows that have only spaces, tabs and commas.
 
     pump,status,age,last_ok
     P-1,failed,4130,
@@ -83,7 +84,7 @@ says that a calculated number is right.
 ### Proved
 - **Reading.** If a file is accepted, each of its rows has become one record, of the kind that its
   status names and with the ages in its cells. Each cell is taken from the only column that has that
-  name. Only a row whose cells are all blank is skipped.
+  name. Only a row whose cells are all blank is skipped, before the header or after it.
 - **Counting.** Each record is counted once, as its own kind and with its own ages, and a running
   part is never in the failure count.
 - **What the statistics are given.** The fits get each failure once and each part's time at work

@@ -64,22 +64,48 @@ fn find_column(names: [Text], wanted: Str, line: Size) -> Size? {
   at
 }
 
-fn read_header(edit reader: csv.Reader) -> Columns {
-  // It takes exactly one row, and each column is the only one there that has its name.
+// Such a row is skipped wherever it is, and however many cells it has.
+fn is_only_spaces(row: [Text]) -> Bool {
+  // Nothing is written in it.
+  claim if result { row.all(cell => cell.is_blank()) }
+
+  prove every cell in row {
+    if cell.bytes.all(byte => byte is ' ' | '\t') { cell.is_blank() }
+  } by {
+    spaces_are_blank(cell.bytes)
+  }
+
+  row.all(cell => cell.bytes.all(byte => byte is ' ' | '\t'))
+}
+
+proof fn spaces_are_blank(bytes: [u8]) {
+  require bytes.all(byte => byte is ' ' | '\t')
+  claim every code in utf8_chars(bytes) { is_blank_char(code) }
+
+  if not bytes.is_empty() { spaces_are_blank(bytes[1..]) }
+}
+
+// Returns none if the next row is one to skip.
+fn read_header(edit reader: csv.Reader) -> Columns? {
+  // It takes exactly one row, and skips it just if it's only spaces and tabs.
   claim csv.Reader.next.calls.size == 1
-  claim if succeeds {
-    result.count == reader.row.size and every at, heading in reader.row {
+  claim if succeeds { (result is none) == is_only_spaces(reader.row) }
+
+  // Each column is the only one there that has its name.
+  claim if succeeds and result is some(columns) {
+    columns.count == reader.row.size and every at, heading in reader.row {
       name = heading.trim().lower_ascii()
-      (name == "status") == (result.status == at)
-        and (name == "age") == (result.age == at)
-        and (name == "last_ok") == (result.last_ok == at)
+      (name == "status") == (columns.status == at)
+        and (name == "age") == (columns.age == at)
+        and (name == "last_ok") == (columns.last_ok == at)
     }
   }
 
-  has_header = reader.next()
+  has_row = reader.next()
   line = reader.line
   missing = BadRow { line, problem: :missing_column }
-  if not has_header { fail missing }
+  if not has_row { fail missing }
+  if is_only_spaces(reader.row) { return none }
 
   names = reader.row.map(name => name.trim().lower_ascii())
   Columns {
@@ -103,6 +129,11 @@ fn read_row(edit reader: csv.Reader, columns: Columns) -> Row {
     (result is :blank) == reader.row.all(cell => cell.is_blank())
   }
 
+  // Only a row of spaces and tabs may have the wrong number of cells.
+  claim if succeeds and result is not :end_of_file {
+    reader.row.size == columns.count or is_only_spaces(reader.row)
+  }
+
   claim if succeeds and result is :part(record) {
     last_ok = if columns.last_ok is some(at) { reader.row.get(at) else "" } else { "" }
     reader.row.size == columns.count
@@ -112,11 +143,12 @@ fn read_row(edit reader: csv.Reader, columns: Columns) -> Row {
   }
 
   if not reader.next() { return :end_of_file }
+  if is_only_spaces(reader.row) { return :blank }
   if reader.row.size != columns.count {
     fail csv.ParseError { line: reader.line, kind: :wrong_cell_count }
   }
 
-  // Spreadsheets save a blank row as a line of commas.
+  // A spreadsheet's blank row may hold other white space, such as no-break spaces.
   if reader.row.all(cell => cell.is_blank()) { return :blank }
 
   status = reader.row[columns.status]
@@ -127,6 +159,12 @@ fn read_row(edit reader: csv.Reader, columns: Columns) -> Row {
   }
 
   :part(record)
+}
+
+fn find_header(edit reader: csv.Reader) -> Columns {
+  loop {
+    if read_header(edit reader) is some(columns) { return columns }
+  }
 }
 
 // For claims: the records in the rows that have been read so far.
@@ -140,17 +178,23 @@ pub fn parse_records(text: Str) -> List<Record> {
     identical(result, records_read()) and last read_row returned :end_of_file
   }
 
-  claim csv.reader.calls.size == 1 and read_header.calls.size == 1
+  claim csv.reader.calls.size == 1
   claim before csv.reader(source, _) { source == text }
   claim never uses csv.Reader.next except [read_header, read_row]
-  claim before read_row(_, columns) { last read_header returned found and found == columns }
+
+  // The header is the first row that isn't skipped.
+  claim before read_header(_) {
+    every read_header returned found { found is none }
+  }
+
+  claim before read_row(_, columns) { last read_header returned some(found) and found == columns }
 
   // One bad row refuses the whole file.
-  claim if succeeds { read_row never failed }
+  claim if succeeds { read_header never failed and read_row never failed }
 
   // A named reader would refuse a file in which two of the other columns have the same name.
   var reader = csv.reader(text, ',')
-  columns = read_header(edit reader)
+  columns = find_header(edit reader)
   var records = List<Record>()
   loop {
     match read_row(edit reader, columns) {

@@ -116,9 +116,50 @@ test "a column that's used can't be named twice" {
 }
 
 test "a row with more or fewer cells than the header is refused" {
-  row = each("failed,5", "failed,5,,", "  ")
+  row = each("failed,5", "failed,5,,", " x", ",,,5", "\u{a0}")
   expect parse_records("{header}failed,1,\n{row}\n") fails csv.ParseError {
     line: 3,
     kind: :wrong_cell_count,
   }
+}
+
+// Each cell of a row that has nothing written in it.
+table Spacing | cell: Str {
+  empty       | ""
+  spaces      | "  "
+  tab         | "\t"
+  quoted      | "\" \t\""
+}
+
+data BlankRow { cells: List<Spacing>, place: u8 }
+
+test "blank rows anywhere change no record, and count as lines" (blanks: List<BlankRow>) {
+  var lines: List<Text> = ["status,age,last_ok", "failed,5,", "running,9,"]
+  for blank in blanks {
+    row = blank.cells.map(spacing => Text(spacing.cell)).join(",")
+    lines.insert(Int(blank.place) % (lines.size + 1), row)
+  }
+
+  for line_end in ["\n", "\r\n"] {
+    text = lines.join(line_end)
+    expect parse_records(text) == [:failed(5.0), :running(9.0)]
+    expect parse_records("{text}{line_end}failed,soon,") fails BadRow {
+      line: lines.size + 1,
+      problem: :bad_age,
+    }
+  }
+}
+
+test "the header is the first row with anything in it" {
+  expect parse_records("\u{feff} \n,,,,\n{header}failed,5,\n") == [:failed(5.0)]
+  expect parse_records(" \n,\n{each("pumps", " ,x", "\u{a0}")}\n{header}") fails BadRow {
+    line: 3,
+    problem: :missing_column,
+  }
+
+  expect parse_records(" \n,\n\t") fails BadRow { problem: :missing_column, .. }
+}
+
+test "a row of other white space is skipped if it has as many cells as the header" {
+  expect parse_records("{header}\u{a0},,\u{3000}\nfailed,5,\n") == [:failed(5.0)]
 }
