@@ -76,6 +76,13 @@ If a failure's age is only roughly known, such as to the year, enter it as `foun
   cheaper kind. Such records can't measure how risk changes with age, even if they suggest sudden
   wear-out, as when 50 pumps all worked at 900 hours and were dead by 1,000. If a planned
   replacement is no cheaper, running to failure is right whatever the risk, and is recommended.
+- **If the records only hint at wear,** constant risk is used, and the advice is to run to failure.
+  But if the Weibull fit would have given a schedule, the report ends with both sides of that bet,
+  for you to weigh with what you know of the part. These lines aren't a recommendation, and the
+  cautions don't cover their age, which may be one that no part has reached.
+
+      If the Weibull fit is right, replacing at age 3880 would save 47.2%.
+      If risk is constant, doing so would cost 45.3% more.
 
 ## How sure it is
 The proofs are about which records and which model go where, and about the decisions. None of them
@@ -103,6 +110,10 @@ says that a calculated number is right.
 - **No advice.** If no part outlived a failure and a planned replacement costs less than a
   breakdown, neither a schedule nor running to failure is recommended. The records are never said to
   be unable to tell otherwise.
+- **The "if" figures** are worked out only when constant risk is used and the advice is to run to
+  failure, and then just when there's a Weibull fit that would have given a schedule. So that fit's
+  shape is above 1. They're for that very schedule, and always include its extra cost, which is
+  worked out from the same age, the constant-risk fit and your costs.
 - **Each caution** is attached just when it's called for. The one about an untried age is attached
   just when no part of any kind, including a running one, is known to have reached that age.
 - **The output.** A run that exits with 0, other than for help, has printed just the report that was
@@ -121,10 +132,11 @@ float's range. If the check ever failed, the program would stop without a report
 - **All of the numbers,** so also that a fit is the likeliest, that a replacement age is the
   cheapest, and how wide each found-dead window is taken to be. The fits and the observed curve are
   compared with published results and with plain formulas, the fit check with a plain version and
-  with simulated fleets, and the advice with a plain search.
+  with simulated fleets, the advice with a plain search, and the extra cost with a plain sum.
 - **The other refusals:** that ages are too far apart, that older parts were found dead no more
   often, that no schedule is worth searching for, and that the best age is out of range.
-- **The report's words and figures.** The proofs stop at the results that it's written from.
+- **The report's words and figures,** so also that both "if" lines are printed. The proofs stop at
+  the results that it's written from.
 
 Nothing is proved about the C library. A million records take about a second, or up to about 20 if
 many were found dead.

@@ -4,12 +4,16 @@ import ./fitting { Fits, NoFit }
 import ./misfit { Verdict }
 import ./observed { Point }
 import ./records { Fleet, Record }
-import ./replacement { Advice, Costs }
+import ./replacement { Advice, Costs, Stakes }
 
 // A schedule's cost, its saving and the cost of waiting come from three formulas. This checks them
 // against each other on every run, so a report can't show figures that disagree.
-pub data Decision { advice: Advice, run_to_failure_rate: F64, cautions: List<Caution> }
-  where advice is not :replace(schedule) or schedule.agrees_with(run_to_failure_rate)
+pub data Decision {
+  advice: Advice,
+  run_to_failure_rate: F64,
+  cautions: List<Caution>,
+  stakes: Stakes?,  // for a Weibull fit that isn't the model in use
+} where advice is not :replace(schedule) or schedule.agrees_with(run_to_failure_rate)
 
 pub type Conclusion =
   | decided(Decision)
@@ -126,6 +130,29 @@ pub fn analyze(records: [Record], costs: Costs?) -> Analysis {
     }
   }
 
+  // If a Weibull fit was passed over, the stakes are those between it and the constant-risk fit.
+  claim if result.outcome is :fitted(findings) and findings.conclusion is :decided(decision) {
+    if findings.fits.weibull is :fitted(weibull) and not findings.fits.shows_change() {
+      any replacement.stakes(wearing, constant, given) returned stakes {
+        identical(wearing, weibull.life)
+          and identical(constant, findings.fits.constant.life)
+          and costs == given
+          and identical(stakes, decision.stakes)
+      }
+    } else {
+      decision.stakes is none
+    }
+  }
+
+  // Even an "if" names an age only from a fit whose risk rises, and the advice is still to wait.
+  claim if result.outcome is :fitted(findings) and findings.conclusion is :decided(decision) {
+    if decision.stakes is not none {
+      findings.fits.weibull is :fitted(weibull)
+        and weibull.life.shape > 1.0
+        and decision.advice is :run_to_failure(_)
+    }
+  }
+
   fleet = Fleet.of(records)
   fits = fitting.fit(fleet) catch reason { return Analysis { fleet, outcome: :unfitted(reason) } }
   curve = observed.curve(fleet)
@@ -140,11 +167,18 @@ fn conclude(fleet: Fleet, fits: Fits, verdict: Verdict, costs: Costs) -> Conclus
     return :cannot_tell
   }
 
-  life = fits.chosen().1.life
-  advice = replacement.advise(life, costs)
+  (model, fit) = fits.chosen()
+  advice = replacement.advise(fit.life, costs)
+  stakes = if model is :constant and fits.weibull is :fitted(weibull) {
+    replacement.stakes(weibull.life, fits.constant.life, costs)
+  } else {
+    none
+  }
+
   :decided(Decision {
     advice,
-    run_to_failure_rate: replacement.run_to_failure_rate(life, costs),
+    run_to_failure_rate: replacement.run_to_failure_rate(fit.life, costs),
     cautions: cautions.for_advice(advice, fleet, fits, verdict),
+    stakes,
   })
 }

@@ -195,3 +195,107 @@ test "blank lines are skipped, but count in a message's line number" with scenar
       }
   })
 }
+
+test "a hint of wear adds what's at stake, if a schedule would save enough" with scenarios {
+  input = """
+    status,age,last_ok
+    failed,3000,
+    failed,5000,
+    failed,9000,
+    running,4000,
+    running,2000,
+    running,7000,
+    running,8500,
+
+    """
+
+  report = """
+    7 records: 3 failed, 0 found dead, 4 still running
+
+    Model          Shape  Scale  Median life  Mean life  Log-likelihood
+    Constant risk      1  12830         8895      12830          -31.38
+    Weibull        2.604   8760         7610       7781          -29.94
+
+    The records don't show that risk changes with age, so constant risk is used.
+    The evidence for a change is 2.88, and over 3.84 is taken as real.
+
+    Share of parts surviving
+     Age  Observed  Constant risk  Weibull
+    3000     83.3%          79.2%    94.0%
+    5000     62.5%          67.7%    79.3%
+    9000      0.0%          49.6%    34.2%
+
+    Fit check: too few failures to judge, which takes 15.
+    The widest gap is at age 9000: 0.0% observed, 49.6% fitted.
+
+    Recommendation: run to failure.
+    The model's risk doesn't rise with age, so a new part is no safer.
+    Running to failure costs 0.5844 per unit of age.
+    Caution: wear isn't ruled out, so run this again as more records come in.
+
+    """
+
+  stakes = """
+    If the Weibull fit is right, replacing at age 3880 would save 47.2%.
+    If risk is constant, doing so would cost 45.3% more.
+
+    """
+
+  with_tool(() => {
+    expect run_command("--planned 1200 --emergency 7500", input: input)
+      == CommandResult { stdout: report + stakes }
+
+    expect run_command("--planned 7000 --emergency 7500", input: input)
+      == CommandResult { stdout: report }
+  })
+}
+
+test "parts found dead can hint at wear too" with scenarios {
+  input = """
+    status,age,last_ok
+    failed,2500,
+    failed,6100,
+    found_dead,6000,4000
+    found_dead,3000,0
+    running,1500,
+    running,5200,
+    running,7000,
+    running,9000,
+
+    """
+
+  report = """
+    8 records: 2 failed, 2 found dead, 4 still running
+
+    Model          Shape  Scale  Median life  Mean life  Log-likelihood
+    Constant risk      1   9421         6530       9421          -25.00
+    Weibull        1.576   7982         6326       7167          -24.63
+
+    The records don't show that risk changes with age, so constant risk is used.
+    The evidence for a change is 0.74, and over 3.84 is taken as real.
+
+    Share of parts surviving
+     Age  Observed  Constant risk  Weibull
+    2500     71.4%          76.7%    85.2%
+    5200     71.4%          57.6%    60.1%
+    6000     53.6%          52.9%    52.8%
+    6100     35.7%          52.3%    52.0%
+    9000     35.7%          38.5%    29.9%
+
+    Fit check: too few failures to judge, which takes 15.
+    The widest gap is just before age 2500: 100.0% observed, 76.7% fitted.
+
+    Recommendation: run to failure.
+    The model's risk doesn't rise with age, so a new part is no safer.
+    Running to failure costs 0.5307 per unit of age.
+    Caution: wear isn't ruled out, so run this again as more records come in.
+    If the Weibull fit is right, replacing at age 2450 would save 34.1%.
+    If risk is constant, doing so would cost 26.9% more.
+
+    """
+
+  with_tool(() => {
+    expect run_command("--planned 400 --emergency 5000", input: input)
+      == CommandResult { stdout: report }
+  })
+}

@@ -3,7 +3,7 @@
 // Under a schedule, a part is replaced when it fails or reaches the age, whichever is first. Over
 // many parts, its cost rate is the mean cost of a replacement divided by the mean time in service.
 import ./figures
-import ./libm { failure_chances }
+import ./libm { Libm, failure_chances }
 import ./roots
 import ./weibull { Life }
 
@@ -136,4 +136,42 @@ pub fn advise(life: Life, costs: Costs) -> Advice {
   schedule = best_schedule(life, costs) else return :out_of_range
   if schedule.relative_cost <= 1.0 - min_saving { return :replace(schedule) }
   :run_to_failure(:saving_too_small)
+}
+
+// Both sides of a bet that parts wear: the schedule that would be advised if they do, and what it
+// adds if they don't, as a share of the cost of running to failure.
+pub data Stakes { schedule: Schedule, extra_cost: F64 }
+
+// Returns none if the life `wearing` wouldn't get a schedule.
+pub fn stakes(wearing: Life, constant: Life, costs: Costs) -> Stakes? {
+  // There are stakes just when that life's advice is a schedule, and they're for that schedule.
+  claim any advise(life, given) returned advice {
+    identical(life, wearing) and given == costs and match result {
+      some(found) => advice is :replace(schedule) and identical(schedule, found.schedule)
+      none => advice is not :replace(_)
+    }
+  }
+
+  // The extra cost is that of the same age, under the other life.
+  claim if result is some(found) {
+    any extra_cost(life, given, age) returned share {
+      identical(life, constant)
+        and given == costs
+        and identical(age, found.schedule.age)
+        and identical(share, found.extra_cost)
+    }
+  }
+
+  :replace(schedule) = advise(wearing, costs) else return none
+  Stakes { schedule, extra_cost: extra_cost(constant, costs, schedule.age) }
+}
+
+// Under constant risk, a schedule prevents no breakdowns. It only adds its planned replacements, of
+// which there's one for every e^hazard - 1 breakdowns.
+fn extra_cost(constant: Life, costs: Costs, age: F64) -> F64 {
+  require constant.shape == 1.0
+
+  var breakdowns = [constant.hazard(age)]
+  Libm.expm1(edit breakdowns)
+  costs.planned / costs.emergency / breakdowns[0]
 }

@@ -8,7 +8,7 @@ import ./likelihood { Fit }
 import ./misfit
 import ./observed { Point }
 import ./records { Fleet }
-import ./replacement { Reason }
+import ./replacement { Reason, Stakes }
 
 const max_survival_rows = 10
 
@@ -170,6 +170,14 @@ table doubt(caution: Caution) -> Str {
   :wear_not_ruled_out => "wear isn't ruled out, so run this again as more records come in"
 }
 
+fn stakes_lines(stakes: Stakes) -> List<Text> {
+  saving = percent(1.0 - stakes.schedule.relative_cost)
+  [
+    "If the Weibull fit is right, replacing at age {stakes.schedule.age} would save {saving}.",
+    "If risk is constant, doing so would cost {percent(stakes.extra_cost)} more.",
+  ]
+}
+
 fn recommendation(conclusion: Conclusion) -> Text {
   lines: List<Text> = match conclusion {
     :no_costs => ["For a recommendation, give --planned and --emergency."]
@@ -177,8 +185,9 @@ fn recommendation(conclusion: Conclusion) -> Text {
       "No recommendation: these records can't measure how risk changes with age.",
       "Wear isn't ruled out, so a schedule might cost less than waiting.",
     ]
-    :decided(decision) =>
-      advice_lines(decision) + decision.cautions.map(caution => "Caution: {doubt(caution)}.")
+    :decided(decision) => advice_lines(decision)
+      + decision.cautions.map(caution => "Caution: {doubt(caution)}.")
+      + (decision.stakes.map(stakes_lines) else [])
   }
 
   lines.join("\n") + "\n"

@@ -243,3 +243,37 @@ test "if older parts were found dead no more often, the advice is to run to fail
   expect report_on(found_dead([(0.0, 5.0)]) + running([9.0]))
     .contains("Recommendation: run to failure.\nThe model's risk doesn't rise with age")
 }
+
+test "an age is named as an if only for a rising fit that's passed over, and with both figures" (
+  smalls: List<Small>,
+) {
+  records = small_records(smalls) + failed([4.0, 9.0])
+  fits = fitting.fit(Fleet.of(records))
+  :fitted(weibull) = fits.weibull else panic("one part outlived another")
+  for planned in [0.01, 1.0, 4.0, 5.0] {
+    costs = Costs { planned, emergency: 5.0 }
+    text = report_on(records, costs)
+    if text.contains("constant risk is used")
+        and replacement.advise(weibull.life, costs) is :replace(schedule) {
+      [.., caution, upside, downside] = text.lines() else panic("a report has more lines")
+      expect weibull.life.shape > 1.0 and text.contains("Recommendation: run to failure.")
+      expect caution.starts_with("Caution: wear isn't ruled out")
+      expect number_after(upside, "If the Weibull fit is right, replacing at age ") == schedule.age
+      expect number_after(upside, "would save ")
+        .is_near(100.0 - 100.0 * schedule.relative_cost, 0.05)
+
+      // A mean replacement's cost over the mean time in service, against 5 for each mean life.
+      surviving = (-schedule.age / fits.constant.life.mean()).exp()
+      relative_cost = (planned * surviving + 5.0 * (1.0 - surviving)) / (1.0 - surviving) / 5.0
+      expect number_after(downside, "If risk is constant, doing so would cost ")
+        .is_near(100.0 * relative_cost - 100.0, 0.05)
+    } else {
+      expect not text.contains("If ")
+    }
+  }
+}
+
+test "the cost of a wrong bet may be over 100%" {
+  records = failed([90.0]) + running(List.filled(30, 100.0))
+  expect number_after(report_on(records), "doing so would cost ") > 100.0
+}
