@@ -108,9 +108,9 @@ says that a calculated number is right.
   replacement costs less than a breakdown, and the calculated saving is at least 0.1%. If the search
   finds a schedule that saves that much, it's recommended.
 - **No advice.** If no part outlived a failure and a planned replacement costs less than a
-  breakdown, neither a schedule nor running to failure is recommended. The records are never said to
-  be unable to tell otherwise.
-- **The "if" figures** are worked out only when constant risk is used and the advice is to run to
+  breakdown, neither a schedule nor running to failure is recommended. That's the only case in which
+  the result is that the records can't measure how risk changes.
+- **The "if" figures** are given only when constant risk is used and the advice is to run to
   failure, and then just when there's a Weibull fit that would have given a schedule. So that fit's
   shape is above 1. They're for that very schedule, and always include its extra cost, which is
   worked out from the same age, the constant-risk fit and your costs.
