@@ -1,10 +1,12 @@
 # Notes
 
 ## Open questions about the spec
-None.
+- If the period is too long, and its cost would also be beyond a float's range, which message is
+  wanted? The ticket lists "too extreme" first, but no figure is worked out for such a period. So
+  for now it's "try a shorter period". A shape outside the limits does come first.
 
 ## Rules that must always hold
-1. A part that's still running is never counted as a failure.
+1. A part that's still running, or was removed while it worked, is never counted as a failure.
 2. Each of my records is counted exactly once.
 3. If none of my parts has failed, I'm offered no fit, and no advice that rests on one.
 4. I'm never told to replace on a schedule when the fitted risk stays level or falls with age.
@@ -16,6 +18,10 @@ None.
 8. No replacement age is ever named, even as an "if", from a fit whose risk stays level or falls,
    and I'm never shown that "if" saving without its cost under constant risk.
 9. A row with anything written in it is counted once or refuses the file.
+10. Each part in service is in the forecast exactly once, and a failed, found-dead or removed part
+    never is.
+11. Asking for a forecast never changes the rest of the report, and it never shows a schedule that
+    wasn't recommended.
 
 ## Other rules
 - One bad row refuses the whole file.
@@ -31,7 +37,9 @@ None.
 - Column names and statuses ignore case, and spaces around a cell are ignored.
 - A failure at age 0 is refused, since no Weibull fit is likeliest then. A part may be running at 0.
 - `last_ok` has to be below `age`, and is refused on any row but `found_dead`.
-- Costs have to be above 0.
+- Costs and the period have to be above 0.
+- Outside the forecast and the report's first line, a `removed` part is treated just as a `running`
+  one, here too. The first line counts removed parts only if there are some.
 - If every record is a part found dead with `last_ok` 0, or running at 0, there's no fit.
 - There's also no fit if every failure was found dead at over about 1e300 times the greatest age at
   which any part was seen working.
@@ -54,3 +62,12 @@ None.
 - A failed or running part has been seen working at its `age`, and one found dead at its `last_ok`.
 - An estimate beyond a float's range is shown as "over 1e308" or "under 1e-307".
 - If the best age, or the ratio of the costs, is beyond a float's range, there's no recommendation.
+- The forecast's cost comes from the unrounded numbers. The line that says that the schedule costs
+  more in this period goes by the costs as they're printed.
+- A planned replacement at the period's very end counts, even if the ages are decimals such as 0.1,
+  which a float holds only to about 15 digits.
+- A forecast is "too extreme" if a cost is too large or too small for a float, or rests on a number
+  of replacements that's too small for one. Without costs, such a number is shown as 0.0.
+- The limit on the period uses the unrounded median life.
+- The counts of parts in service and due now have commas, as in the first line. The table has none.
+- The forecast's caution about a poor fit is given even without costs, but not after "No forecast".
