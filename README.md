@@ -58,7 +58,8 @@ and so are rows that have only spaces, tabs and commas.
 | status | Meaning |
 |-|-|
 | `failed` | It failed at `age`. |
-| `running` | It was working at `age`. Use this too for a part that was taken out while it worked. |
+| `running` | It's in service, and working at `age`. |
+| `removed` | It was taken out at `age`, while it worked. The fits treat it just as `running`. |
 | `found_dead` | It was working at `last_ok` (0 if it was never inspected), and dead by `age`. |
 
 If a failure's age is only roughly known, such as to the year, enter it as `found_dead`.

@@ -27,13 +27,14 @@ pub type Outcome = fitted(Findings) | unfitted(NoFit)
 pub data Analysis { fleet: Fleet, outcome: Outcome }
 
 pub fn analyze(records: [Record], costs: Costs?) -> Analysis {
-  // Each record is counted once, and a running part isn't a failure.
+  // Each record is counted once, and a running or removed part isn't a failure.
   claim is_permutation(result.fleet.records(), records)
   claim result.fleet.size() == records.size
-  claim result.fleet.failure_count() == records.count(record => record is not :running(_))
+  claim result.fleet.failure_count() == records.count(record => record.is_failure())
 
   // Without failures there's no fit, and that reason is never given otherwise.
-  claim (result.outcome is :unfitted(:no_failures)) == records.all(record => record is :running(_))
+  claim (result.outcome is :unfitted(:no_failures))
+    == records.all(record => not record.is_failure())
 
   // The fits and the observed curve are the ones that were worked out from that whole fleet.
   claim if result.outcome is :fitted(findings) {

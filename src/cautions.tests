@@ -1,6 +1,6 @@
 import ./records { Record }
 import ./replacement { Schedule }
-import ./samples { failed, found_dead, running }
+import ./samples { failed, found_dead, removed, running }
 
 fn is_untried(age: F64, others: [Record]) -> Bool {
   fleet = Fleet.of(failed([5.0, 6.0]) + others)
@@ -9,7 +9,7 @@ fn is_untried(age: F64, others: [Record]) -> Bool {
 }
 
 test "a part of any kind that worked up to an age has tried it, and no later one" {
-  others = each(running([10.0]), failed([10.0]), found_dead([(10.0, 20.0)]))
+  others = each(running([10.0]), removed([10.0]), failed([10.0]), found_dead([(10.0, 20.0)]))
   expect not is_untried(10.0, others)
   expect is_untried(10.1, others)
 }

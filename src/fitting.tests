@@ -9,7 +9,7 @@ fn plain_log_likelihood(records: [Record], shape: F64, scale: F64) -> F64 {
     total += match record {
       :failed(age) =>
         (shape / scale).ln() + (shape - 1.0) * (age / scale).ln() - (age / scale).pow(shape)
-      :running(age) => -(age / scale).pow(shape)
+      :running(age) | :removed(age) => -(age / scale).pow(shape)
       :found_dead(window) => {
         before = (window.last_ok / scale).pow(shape)
         (1.0 - (before - (window.found / scale).pow(shape)).exp()).ln() - before

@@ -2,7 +2,7 @@
 //
 // Every part contributes its chance of surviving as long as it's known to have worked. A failed
 // part also contributes the risk at that age, and a part found dead its chance of then failing
-// within its window. A running part contributes nothing more.
+// within its window. A running or removed part contributes nothing more.
 import math
 import ./libm { Libm, failure_chances }
 import ./records { Fleet, Window }
@@ -21,7 +21,7 @@ pub type Sample { oldest: F64, reached: List<F64>, failed: List<F64>, windows: L
 pub data Fit { life: Life, log_likelihood: F64 }
 
 // For claims: the sample has each failure once, as its own kind, and each part's time at work once.
-// So a running part is only ever in `reached`. An age of 0 adds no time at work, and is left out.
+// So a survivor is only ever in `reached`. An age of 0 adds no time at work, and is left out.
 pub spec fn Sample.stands_for(self, fleet: Fleet) -> Bool {
   worked = fleet.records().map(record => record.age_reached()).filter(age => age > 0.0)
   identical(@reached, worked.map(age => log_ratio(age, @oldest)))

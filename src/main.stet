@@ -9,8 +9,8 @@ import ./reading
 import ./replacement { Cost, Costs }
 import ./report
 
-// Fits lifetimes to parts' ages. FILE is a CSV with the columns status (failed, running or
-// found_dead), age and, for found_dead, last_ok.
+// Fits lifetimes to parts' ages. FILE is a CSV with the columns status (failed, running, removed
+// or found_dead), age and, for found_dead, last_ok.
 data Options {
   file: cli.FileOrDash?,
   planned: Cost?,    // the cost of one planned replacement

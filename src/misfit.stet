@@ -170,7 +170,7 @@ fn Bands.improve(self, current: Trial) -> Trial? {
 }
 
 pub fn judge(fleet: Fleet, life: Life) -> Verdict {
-  // It takes 15 failures, and running parts don't count toward them.
+  // It takes 15 failures, and running or removed parts don't count toward them.
   claim (result == :too_few_failures) == (fleet.failure_count() < 15)
   claim before Bands.trial(bands, _) { bands.stand_for(fleet, life) }
   claim before Bands.improve(bands, _) { bands.stand_for(fleet, life) }

@@ -98,7 +98,7 @@ fn plain_log_likelihood(records: [Record], edges: [F64], factors: [F64]) -> F64 
   records.sum(record => match record {
     :failed(age) =>
       factors[edges.count(edge => edge < age) - 1].ln() - scaled_hazard(age, edges, factors)
-    :running(age) => -scaled_hazard(age, edges, factors)
+    :running(age) | :removed(age) => -scaled_hazard(age, edges, factors)
     :found_dead(window) => {
       before = (-scaled_hazard(window.last_ok, edges, factors)).exp()
       (before - (-scaled_hazard(window.found, edges, factors)).exp()).ln()
@@ -110,7 +110,7 @@ fn plain_evidence(records: [Record]) -> F64 {
   worked = records.map(record => match record {
     :failed(age) => F64(age)
     :found_dead(window) => F64(window.last_ok)
-    :running(age) => F64(age)
+    :running(age) | :removed(age) => F64(age)
   })
 
   inner = [0.2, 0.4, 0.6, 0.8].map(share => {

@@ -13,7 +13,7 @@ pub data Point { age: F64, survival: F64 }
 data Stretch { from: F64, to: F64 }
 
 // The stretches `first..end`, in which a record's part failed, or has yet to.
-data Span { first: Int, end: Int, is_running: Bool }
+data Span { first: Int, end: Int, is_survivor: Bool }
 
 // At one age, an exact failure is inside a window that ends there, and outside one that starts
 // there. So that's the order of these cases.
@@ -46,7 +46,7 @@ fn sorted_edges(fleet: Fleet) -> List<Edge> {
 
   bounds = fleet.failed.map(age => (Side.at, F64(age), F64(age)))
     + fleet.found_dead.map(window => (Side.after, F64(window.last_ok), F64(window.found)))
-    + fleet.running.map(age => (Side.after, F64(age), F64.infinity()))
+    + fleet.survivors.map(part => (Side.after, F64(part.age), F64.infinity()))
 
   var edges = List<Edge>()
   for record, (side, from, to) in bounds {
@@ -58,10 +58,11 @@ fn sorted_edges(fleet: Fleet) -> List<Edge> {
   edges
 }
 
-// For claims: there's one span for each record, which is running just if that part is.
+// For claims: there's one span for each record, which is a survivor's just if that part hasn't
+// failed.
 spec fn has_each_record(spans: [Span], fleet: Fleet) -> Bool {
   spans.size == fleet.size()
-    and every i, record in fleet.records() { spans[i].is_running == (record is :running(_)) }
+    and every i, record in fleet.records() { spans[i].is_survivor == not record.is_failure() }
 }
 
 // A stretch runs from the start of one record's range to the end of one, with no edge between.
@@ -69,19 +70,19 @@ fn stretches_and_spans(fleet: Fleet) -> (List<Stretch>, List<Span>) {
   claim has_each_record(result.1, fleet)
 
   var stretches = List<Stretch>(), start: F64? = none
-  var spans = List.filled(fleet.size(), Span { first: 0, end: 0, is_running: false })
+  var spans = List.filled(fleet.size(), Span { first: 0, end: 0, is_survivor: false })
   edges = sorted_edges(fleet)
   for at, edge in edges {
-    invariant every i in 0..fleet.failure_count() { not spans[i].is_running }
+    invariant every i in 0..fleet.failure_count() { not spans[i].is_survivor }
     invariant every done in edges[..at] {
-      if done.side is :through and not done.age.is_finite() { spans[done.record].is_running }
+      if done.side is :through and not done.age.is_finite() { spans[done.record].is_survivor }
     }
 
     edit span = spans[edge.record]
     if edge.side is :through {
       if start.take() is some(from) { stretches.push(Stretch { from, to: edge.age }) }
       span.end = stretches.size
-      span.is_running = not edge.age.is_finite()
+      span.is_survivor = not edge.age.is_finite()
     } else {
       start = edge.age
       span.first = stretches.size
@@ -99,7 +100,7 @@ fn reshared(spans: [Span], survival: [F64]) -> List<F64> {
   count = survival.size - 1
   var weight_changes = List.filled(count + 1, 0.0), leaving = List.filled(count + 1, 0.0)
   for span in spans {
-    if span.is_running {
+    if span.is_survivor {
       leaving[span.first] += 1.0
     } else {
       weight_changes[span.first] += 1.0 / span.chance(survival)
@@ -113,7 +114,7 @@ fn reshared(spans: [Span], survival: [F64]) -> List<F64> {
     failures.push(weight * (survival[i] - survival[i + 1]))
   }
 
-  // A running part is among those that outlast a stretch, but never among the failures.
+  // A survivor is among those that outlast a stretch, but never among the failures.
   var outlasting = List.filled(count, 0.0)
   for i in reverse 1..count { outlasting[i - 1] = outlasting[i] + failures[i] + leaving[i] }
 
@@ -240,7 +241,7 @@ fn likeliest_survival(spans: [Span], count: Int) -> List<F64> {
 pub fn curve(fleet: Fleet) -> List<Point> {
   require fleet.size() > 0
 
-  // Every round of the search uses each record once, and takes no running part for a failure.
+  // Every round of the search uses each record once, and takes no survivor for a failure.
   claim before reshared(spans, _) { has_each_record(spans, fleet) }
   claim before stepped(spans, _) { has_each_record(spans, fleet) }
 

@@ -42,7 +42,7 @@ fn allows(record: Record, age: F64) -> Bool {
   match record {
     :failed(exact) => age == exact
     :found_dead(window) => window.last_ok < age <= window.found
-    :running(reached) => age > reached
+    :running(reached) | :removed(reached) => age > reached
   }
 }
 
@@ -50,7 +50,7 @@ fn chance_of(record: Record, points: [Point]) -> F64 {
   match record {
     :failed(age) => survival_at(points, age - 0.5) - survival_at(points, age)
     :found_dead(window) => survival_at(points, window.last_ok) - survival_at(points, window.found)
-    :running(age) => survival_at(points, age)
+    :running(age) | :removed(age) => survival_at(points, age)
   }
 }
 

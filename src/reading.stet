@@ -4,7 +4,7 @@ import ./records { Age, FailureAge, Record, Window }
 
 pub table Problem    | message: LogLine {
   missing_column     | "the first row has to name the columns status and age"
-  bad_status         | "status has to be failed, running or found_dead"
+  bad_status         | "status has to be failed, running, removed or found_dead"
   bad_age            | "age has to be a number, 0 or more"
   failed_at_zero     | "a failure's age has to be above 0"
   bad_last_ok        | "found_dead needs last_ok: the age when it was last seen working, or 0"
@@ -27,6 +27,7 @@ spec fn is_written(record: Record, status: Str, age_cell: Str, last_ok_cell: Str
   match record {
     :failed(age) => status == "failed" and age_cell.to_float() == F64(age)
     :running(age) => status == "running" and age_cell.to_float() == F64(age)
+    :removed(age) => status == "removed" and age_cell.to_float() == F64(age)
     :found_dead(window) => status == "found_dead"
       and age_cell.to_float() == F64(window.found)
       and last_ok_cell.to_float() == F64(window.last_ok)
@@ -35,12 +36,14 @@ spec fn is_written(record: Record, status: Str, age_cell: Str, last_ok_cell: Str
 
 fn parse_record(status: Str, age_cell: Str, last_ok_cell: Str) -> Record {
   claim if succeeds { (result is :running(_)) == (status == "running") }
+  claim if succeeds { (result is :removed(_)) == (status == "removed") }
   claim if succeeds { is_written(result, status, age_cell, last_ok_cell) }
 
-  if status is not "failed" | "running" | "found_dead" { fail Problem.bad_status }
+  if status is not "failed" | "running" | "removed" | "found_dead" { fail Problem.bad_status }
   age = parse_age(age_cell) else fail Problem.bad_age
   if status != "found_dead" and not last_ok_cell.is_empty() { fail Problem.unexpected_last_ok }
   if status == "running" { return :running(age) }
+  if status == "removed" { return :removed(age) }
 
   failure_age = FailureAge.of(age) else fail Problem.failed_at_zero
   if status == "failed" { return :failed(failure_age) }

@@ -10,6 +10,8 @@ test "each kind of record is read" {
     ]
 }
 
+expect parse_records(header + " Removed ,7,\nremoved,0,\n") == [:removed(7.0), :removed(0.0)]
+
 test "a spreadsheet's export is read" {
   text = "\u{feff}Pump, Age ,Status\r\n\"P1, north\", 7 , Failed\r\n,,\r\n\r\nP2,9,RUNNING"
   expect parse_records(text) == [:failed(7.0), :running(9.0)]
@@ -35,6 +37,8 @@ test "a bad row is refused with its line" {
     ("found_dead,5,6", :last_ok_too_late),
     ("failed,5,4", :unexpected_last_ok),
     ("running,5,4", :unexpected_last_ok),
+    ("removed,5,4", :unexpected_last_ok),
+    ("removed,-1,", :bad_age),
   ]
 
   for (row, expected) in cases {
@@ -54,6 +58,7 @@ test "every record that's written is read back once, in order" (records: List<Re
     :failed(age) => "failed,{age},\n"
     :found_dead(window) => "found_dead,{window.found},{window.last_ok}\n"
     :running(age) => "running,{age},\n"
+    :removed(age) => "removed,{age},\n"
   })
 
   expect parse_records(header + rows.join("")) == records

@@ -7,14 +7,21 @@ pub type FailureAge = F64 where 0.0 < it <= F64.max_value()
 // The part was working at the age `last_ok`, and had failed by the age `found`.
 pub data Window { last_ok: Age, found: FailureAge } where last_ok < found
 
-pub type Record = failed(FailureAge) | found_dead(Window) | running(Age)
+pub type Record =
+  | failed(FailureAge)
+  | found_dead(Window)
+  | running(Age)
+  | removed(Age)  // It was taken out while it worked.
+
+// For claims: the part broke down, whether or not anyone saw when.
+pub spec fn Record.is_failure(self) -> Bool { self is :failed(_) | :found_dead(_) }
 
 // For claims: the age up to which a record's part is known to have worked.
 pub spec fn Record.age_reached(self) -> F64 {
   match self {
     :failed(age) => age
     :found_dead(window) => window.last_ok
-    :running(age) => age
+    :running(age) | :removed(age) => age
   }
 }
 
@@ -23,21 +30,29 @@ pub spec fn Record.age_failed_by(self) -> F64? {
   match self {
     :failed(age) => F64(age)
     :found_dead(window) => F64(window.found)
-    :running(_) => none
+    :running(_) | :removed(_) => none
   }
+}
+
+// A part that hasn't failed. Running and removed parts share one list, in the order given, so that
+// not even a sum's rounding depends on which is which.
+pub data Survivor { age: Age, is_removed: Bool }
+
+pub spec fn Survivor.record(self) -> Record {
+  if @is_removed { :removed(@age) } else { :running(@age) }
 }
 
 pub type Fleet {
   pub readonly failed: List<FailureAge>,
   pub readonly found_dead: List<Window>,
-  pub readonly running: List<Age>,
+  pub readonly survivors: List<Survivor>,
 }
 
 // For claims: the fleet's lists as records again.
 pub spec fn Fleet.records(self) -> [Record] {
   @failed.map(age => Record.failed(age))
     + @found_dead.map(window => Record.found_dead(window))
-    + @running.map(age => Record.running(age))
+    + @survivors.map(part => part.record())
 }
 
 pub fn Fleet.of(records: [Record]) -> Fleet {
@@ -48,26 +63,32 @@ pub fn Fleet.of(records: [Record]) -> Fleet {
   claim result.size() == records.size
   claim result.failed.size == records.count(record => record is :failed(_))
   claim result.found_dead.size == records.count(record => record is :found_dead(_))
-  claim result.running.size == records.count(record => record is :running(_))
+  claim result.running_count() == records.count(record => record is :running(_))
+  claim result.removed_count() == records.count(record => record is :removed(_))
 
-  // A part that's still running is never a failure.
-  claim result.failure_count() == records.count(record => record is not :running(_))
+  // A part that's still running, or was removed, is never a failure.
+  claim result.failure_count() == records.count(record => record.is_failure())
 
-  var failed = List<FailureAge>(), found_dead = List<Window>(), running = List<Age>()
+  var failed = List<FailureAge>(), found_dead = List<Window>(), survivors = List<Survivor>()
   for record in records {
     match record {
       :failed(age) => failed.push(age)
       :found_dead(window) => found_dead.push(window)
-      :running(age) => running.push(age)
+      :running(age) => survivors.push(Survivor { age, is_removed: false })
+      :removed(age) => survivors.push(Survivor { age, is_removed: true })
     }
   }
 
-  Fleet { failed, found_dead, running }
+  Fleet { failed, found_dead, survivors }
 }
 
 pub fn Fleet.failure_count(self) -> Int { @failed.size + @found_dead.size }
 
-pub fn Fleet.size(self) -> Int { @failure_count() + @running.size }
+pub fn Fleet.running_count(self) -> Int { @survivors.count(part => not part.is_removed) }
+
+pub fn Fleet.removed_count(self) -> Int { @survivors.count(part => part.is_removed) }
+
+pub fn Fleet.size(self) -> Int { @failure_count() + @survivors.size }
 
 // The age up to which each part is known to have worked.
 pub fn Fleet.ages_reached(self) -> List<F64> {
@@ -76,7 +97,7 @@ pub fn Fleet.ages_reached(self) -> List<F64> {
 
   @failed.map(age => F64(age))
     + @found_dead.map(window => F64(window.last_ok))
-    + @running.map(age => F64(age))
+    + @survivors.map(part => F64(part.age))
 }
 
 // The age by which each failure is known to have happened.

@@ -32,8 +32,10 @@ fn counts(fleet: Fleet) -> Text {
   total = fleet.size().with_noun("record", "records")
   failed = fleet.failed.size.with_commas()
   found_dead = fleet.found_dead.size.with_commas()
-  running = fleet.running.size.with_commas()
-  "{total}: {failed} failed, {found_dead} found dead, {running} still running\n"
+  running = fleet.running_count().with_commas()
+  removed = fleet.removed_count()
+  ending: Text = if removed > 0 { ", {removed.with_commas()} removed" } else { "" }
+  "{total}: {failed} failed, {found_dead} found dead, {running} still running{ending}\n"
 }
 
 table no_fit(reason: NoFit) -> Str {

@@ -1,6 +1,6 @@
 import ./records { Record }
 import ./replacement { Costs }
-import ./samples { Small, failed, found_dead, running, small_records }
+import ./samples { Small, failed, found_dead, removed, running, small_records }
 
 const usual_costs = Costs { planned: 1.0, emergency: 5.0 }
 const equal_costs = Costs { planned: 5.0, emergency: 5.0 }
@@ -276,4 +276,23 @@ test "an age is named as an if only for a rising fit that's passed over, and wit
 test "the cost of a wrong bet may be over 100%" {
   records = failed([90.0]) + running(List.filled(30, 100.0))
   expect number_after(report_on(records), "doing so would cost ") > 100.0
+}
+
+test "removed parts are counted apart, and aren't failures" {
+  expect report_on(removed(List.filled(1200, 900.0)) + running([4000.0])) == """
+    1,201 records: 0 failed, 0 found dead, 1 still running, 1,200 removed
+
+    No fit: no part has failed, so there's no lifetime to estimate.
+
+    """
+}
+
+test "calling running parts removed changes only the first line" (parts: List<(Small, Bool)>) {
+  records = small_records(parts.map(part => part.0))
+  relabeled = List.filled_by(records.size, i => match records[i] {
+    :running(age) if parts[i].1 => Record.removed(age)
+    else => records[i]
+  })
+
+  expect report_on(relabeled).cut('\n').1 == report_on(records).cut('\n').1
 }

@@ -6,6 +6,8 @@ pub fn failed(ages: [F64]) -> List<Record> { ages.map(age => Record.failed(Failu
 
 pub fn running(ages: [F64]) -> List<Record> { ages.map(age => Record.running(Age(age))) }
 
+pub fn removed(ages: [F64]) -> List<Record> { ages.map(age => Record.removed(Age(age))) }
+
 pub fn found_dead(windows: [(F64, F64)]) -> List<Record> {
   windows.map(((last_ok, found)) => Record.found_dead(Window { last_ok, found }))
 }
