@@ -1,8 +1,6 @@
-const usual_costs = Costs { planned: 1.0, emergency: 5.0 }
+import ./samples { life_of }
 
-fn life_of(shape: F64, scale: F64) -> Life {
-  Life { shape, anchor_age: scale, log_anchor_hazard: 0.0 }
-}
+const usual_costs = Costs { planned: 1.0, emergency: 5.0 }
 
 // The cost rate at each of many ages, by adding up survival in small steps. The last age is so late
 // that it stands for running to failure.

@@ -1,6 +1,7 @@
 // Records for the tests of several modules.
 import random
 import ./records { Age, FailureAge, Fleet, Record, Window }
+import ./weibull { Life }
 
 pub fn failed(ages: [F64]) -> List<Record> { ages.map(age => Record.failed(FailureAge(age))) }
 
@@ -38,6 +39,10 @@ pub fn bearings() -> Fleet {
     17.88, 28.92, 33.0, 41.52, 42.12, 45.6, 48.48, 51.84, 51.96, 54.12, 55.56, 67.8, 68.64, 68.64,
     68.88, 84.12, 93.12, 98.64, 105.12, 105.84, 127.92, 128.04, 173.4,
   ]))
+}
+
+pub fn life_of(shape: F64, scale: F64) -> Life {
+  Life { shape, anchor_age: scale, log_anchor_hazard: 0.0 }
 }
 
 pub fn weibull_life(edit rng: random.Rng, shape: F64, scale: F64) -> F64 {
