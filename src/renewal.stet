@@ -18,6 +18,8 @@ pub const rounding = 4.0 * F64.epsilon()
 // The expected number of each kind of replacement. `chances[n]` is the chance of just n in all.
 pub data Outlook { breakdowns: F64, planned: F64, chances: List<F64> }
 
+pub fn Outlook.chance_of(self, count: Int) -> F64 { @chances.get(count) else 0.0 }
+
 // Adds a share of another outlook, which follows one replacement.
 fn Outlook.add_sequel(edit self, sequel: Outlook, weight: F64) {
   @breakdowns += weight * sequel.breakdowns

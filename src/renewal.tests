@@ -15,7 +15,7 @@ test "under constant risk the replacements are Poisson, whatever the age" {
 
     var poisson = (-mean).exp()
     for n in 0..60 {
-      expect (outlook.chances.get(n) else 0.0).is_near(poisson, 1e-8)
+      expect outlook.chance_of(n).is_near(poisson, 1e-8)
       poisson *= mean / F64(n + 1)
     }
   }
