@@ -34,6 +34,11 @@ pub spec fn Record.age_failed_by(self) -> F64? {
   }
 }
 
+// For claims: the present age of a record's part, if it's in service.
+pub spec fn Record.age_in_service(self) -> Age? {
+  if self is :running(age) { age } else { none }
+}
+
 // A part that hasn't failed. Running and removed parts share one list, in the order given, so that
 // not even a sum's rounding depends on which is which.
 pub data Survivor { age: Age, is_removed: Bool }
@@ -105,4 +110,11 @@ pub fn Fleet.ages_failed_by(self) -> List<F64> {
   claim identical(result, @records().filter_map(record => record.age_failed_by()))
 
   @failed.map(age => F64(age)) + @found_dead.map(window => F64(window.found))
+}
+
+// The present age of each part that's running.
+pub fn Fleet.ages_in_service(self) -> List<Age> {
+  claim identical(result, @records().filter_map(record => record.age_in_service()))
+
+  @survivors.filter_map(part => if part.is_removed { none } else { part.age })
 }

@@ -1,0 +1,162 @@
+// The next period's breakdowns, spares and cost, or the reason why there's no forecast.
+import ./analysis { Analysis, Findings }
+import ./demand { Demand }
+import ./figures
+import ./records { Age, Fleet }
+import ./renewal
+import ./replacement { Costs }
+import ./weibull { Life }
+
+const min_shape = 0.2
+const max_shape = 50.0
+
+// How many median lives, or replacement ages, may fit in the period.
+const max_lives = 20.0
+
+pub type Period = F64 where 0.0 < it <= F64.max_value(), "has to be a number above 0"
+
+pub type NoForecast = none_in_service | cannot_tell | too_extreme | period_too_long
+
+// What one policy brings. The cost is rounded as it's printed.
+pub data Estimate { demand: Demand, cost: F64? }
+
+pub data Scheduled { age: F64, due_now: Int, estimate: Estimate }
+
+pub data Figures {
+  period: Period,
+  in_service: Size,
+  run_to_failure: Estimate,
+  scheduled: Scheduled?,
+  is_poor_fit: Bool,
+}
+
+pub type Forecast = given(Figures) | refused(NoForecast)
+
+// Returns none if there's no fit. The costs have to be the ones that the analysis was given.
+pub fn of(analysis: Analysis, costs: Costs?, period: Period) -> Forecast? {
+  claim (result is none) == (analysis.outcome is :unfitted(_))
+
+  // Otherwise it's what `work_out` gives for this fleet, these findings and this period.
+  claim before work_out(fleet, findings, given_costs, given_period) {
+    analysis.outcome is :fitted(found)
+      and identical(found, findings)
+      and identical(fleet, analysis.fleet)
+      and given_costs == costs
+      and given_period == period
+  }
+
+  claim if result is some(:given(shown)) {
+    any work_out returned found { identical(found, shown) }
+  }
+
+  claim if result is some(:refused(reason)) {
+    any work_out failed cause { cause == reason }
+  }
+
+  :fitted(findings) = analysis.outcome else return none
+  :given(work_out(analysis.fleet, findings, costs, period) catch reason { return :refused(reason) })
+}
+
+// For claims: the age of the schedule that the report recommends, if it recommends one.
+spec fn recommended_age(findings: Findings) -> F64? {
+  if findings.conclusion is :decided(decision) and decision.advice is :replace(schedule) {
+    schedule.age
+  } else {
+    none
+  }
+}
+
+fn work_out(fleet: Fleet, findings: Findings, costs: Costs?, period: Period) -> Figures {
+  // Both policies are worked out for the model in use, and for just the parts that are running.
+  claim before demand.of(life, _, length, ages) {
+    identical(life, findings.fits.life_in_use())
+      and length == period
+      and identical(ages, fleet.records().filter_map(record => record.age_in_service()))
+  }
+
+  claim if succeeds {
+    result.in_service == fleet.records().count(record => record is :running(_))
+      and result.period == period
+      and result.is_poor_fit == (findings.verdict == :poor)
+      and any demand.of(_, replace_at, _, _) returned found {
+        replace_at is none and identical(found, result.run_to_failure.demand)
+      }
+  }
+
+  // A schedule is shown just if it was recommended, and its figures are for that very age.
+  claim if succeeds { identical(result.scheduled?.age, recommended_age(findings)) }
+  claim if succeeds and result.scheduled is some(scheduled) {
+    any demand.of(_, replace_at, _, _) returned found {
+      identical(replace_at, recommended_age(findings))
+        and identical(found, scheduled.estimate.demand)
+    }
+  }
+
+  claim if succeeds and result.scheduled is some(scheduled) {
+    scheduled.due_now
+      == fleet.records().count(record => record is :running(age) and age >= scheduled.age)
+  }
+
+  // The first two reasons are given just when they apply, in this order.
+  claim (fails NoForecast.none_in_service)
+    == fleet.records().all(record => record is not :running(_))
+
+  claim (fails NoForecast.cannot_tell)
+    == (findings.fits.weibull is :no_failure_outlived
+      and fleet.records().any(record => record is :running(_)))
+
+  claim if succeeds { 0.2 <= findings.fits.life_in_use().shape <= 50.0 }
+
+  ages = fleet.ages_in_service()
+  if ages.is_empty() { fail NoForecast.none_in_service }
+  if findings.fits.weibull is :no_failure_outlived { fail NoForecast.cannot_tell }
+
+  life = findings.fits.chosen().1.life
+  replace_at = match findings.conclusion {
+    :decided(decision) if decision.advice is :replace(schedule) => schedule.age
+    else => none
+  }
+
+  if not (min_shape <= life.shape <= max_shape) { fail NoForecast.too_extreme }
+  if is_too_long(period, life, replace_at) { fail NoForecast.period_too_long }
+
+  run_to_failure = priced(demand.of(life, none, period, ages), costs)
+  scheduled = if replace_at is some(age) {
+    Scheduled {
+      age,
+      due_now: ages.count(present => present >= age),
+      estimate: priced(demand.of(life, age, period, ages), costs),
+    }
+  } else {
+    none
+  }
+
+  is_poor_fit = findings.verdict is :poor
+  Figures { period, in_service: ages.size, run_to_failure, scheduled, is_poor_fit }
+}
+
+fn is_too_long(period: Period, life: Life, replace_at: F64?) -> Bool {
+  period / life.median() > max_lives
+    or (replace_at is some(age) and period / age > max_lives * (1.0 + renewal.rounding))
+}
+
+fn priced(demand: Demand, costs: Costs?) -> Estimate {
+  claim if succeeds {
+    identical(result.demand, demand) and (result.cost is none) == (costs is none)
+  }
+
+  claim if fails { fails NoForecast.too_extreme }
+
+  given = costs else return Estimate { demand, cost: none }
+  cost = demand.breakdowns * given.emergency + demand.planned * given.planned
+  if not is_in_range(demand.breakdowns + demand.planned) or not is_in_range(cost) {
+    fail NoForecast.too_extreme
+  }
+
+  rounded = figures.rounded(cost, 3, :half_up)
+  if not rounded.is_finite() { fail NoForecast.too_extreme }
+  Estimate { demand, cost: rounded }
+}
+
+// Whether a float holds all of this positive number's digits.
+fn is_in_range(number: F64) -> Bool { F64.smallest_normal() <= number <= F64.max_value() }
