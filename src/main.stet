@@ -1,10 +1,11 @@
-// lifetime [FILE] [--planned COST --emergency COST]
+// lifetime [FILE] [--planned COST --emergency COST] [--period LENGTH]
 //
 // Reads the records from the named file, or from standard input, and prints the report.
 import cli
 import csv
 import io
 import ./analysis
+import ./forecast { Period }
 import ./reading
 import ./replacement { Cost, Costs }
 import ./report
@@ -15,10 +16,14 @@ data Options {
   file: cli.FileOrDash?,
   planned: Cost?,    // the cost of one planned replacement
   emergency: Cost?,  // the whole cost of one breakdown, with its replacement
+  period: Period?,   // forecast this much more use of each running part, in the unit of age
 } where (planned is none) == (emergency is none), "give both --planned and --emergency, or neither"
 
 Options is cli.Cli {
-  file as "FILE", planned as "--planned COST", emergency as "--emergency COST"
+  file as "FILE",
+  planned as "--planned COST",
+  emergency as "--emergency COST",
+  period as "--period LENGTH"
 }
 
 fn Options.costs(self) -> Costs? { Costs { planned: try @planned, emergency: try @emergency } }
@@ -47,8 +52,25 @@ fn main() -> u8 {
     last analysis.analyze returned found and identical(found, shown)
   }
 
+  claim before forecast.of(used, costs, period) {
+    last analysis.analyze(_, analyzed_costs) returned found
+      and identical(found, used)
+      and analyzed_costs == costs
+      and any cli.read<Options>(_, _, _, _, _) returned options { options.period == period }
+  }
+
+  claim before report.forecast_section(shown) {
+    last forecast.of returned some(found) and identical(found, shown)
+  }
+
+  // The period reaches neither the analysis nor its report, so a forecast only adds to the end.
   claim if result == 0 and cli.read<Options> never failed {
-    last report.render returned text and io.printed() == text.bytes
+    last report.render returned text
+      and if last report.forecast_section returned section {
+        io.printed() == text.bytes + section.bytes
+      } else {
+        io.printed() == text.bytes
+      }
   }
 
   options = cli.read<Options>("lifetime") catch e { return cli.report(e) }
@@ -60,7 +82,14 @@ fn main() -> u8 {
     }
   }
 
-  io.write_stdout(report.render(analysis.analyze(records, options.costs()))) catch e {
+  analyzed = analysis.analyze(records, options.costs())
+  var output = report.render(analyzed)
+  if options.period is some(period)
+      and forecast.of(analyzed, options.costs(), period) is some(next) {
+    output += report.forecast_section(next)
+  }
+
+  io.write_stdout(output) catch e {
     return io.report(3, "lifetime: the output is incomplete: {e}")
   }
 

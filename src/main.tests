@@ -299,3 +299,269 @@ test "parts found dead can hint at wear too" with scenarios {
       == CommandResult { stdout: report }
   })
 }
+
+test "the period has to be a number above 0" with scenarios {
+  with_tool(() => {
+    for period in ["=0", "=-5", "=soon", "=nan", "=inf", "=1e999", "=", ""] {
+      outcome = run_command("unfailed.csv --period{period}")
+      expect outcome.exit_code == 2 and outcome.stdout == "" and outcome.stderr.contains("--period")
+    }
+  })
+}
+
+// Expects the example to get the report that it would without a period, and then this section.
+fn expect_pumps_forecast(costs: Str, period: Int, section: Str) {
+  with_tool(() => {
+    write_file("pumps.csv", pumps)
+    report = run_command("pumps.csv {costs}").stdout
+    expect report.contains("Recommendation: replace at age 3620.")
+    expect run_command("pumps.csv {costs} --period {period}")
+      == CommandResult { stdout: "{report}\n{section}" }
+  })
+}
+
+test "a schedule may cost more in a short period" with scenarios {
+  section = """
+    Forecast for a period of 750
+    Parts in service: 20
+    Policy           Breakdowns  Planned  Spares   Cost
+    Run to failure          2.6      0.0       5  13200
+    Replace at 3620         0.3     15.9      17  14100
+    Parts due now: 13
+    The schedule costs more in this period, but less in the long run.
+
+    """
+
+  expect_pumps_forecast("--planned 800 --emergency 5000", 750, section)
+}
+
+test "a long period has the replacements of replacements" with scenarios {
+  section = """
+    Forecast for a period of 5200
+    Parts in service: 20
+    Policy           Breakdowns  Planned  Spares    Cost
+    Run to failure         16.7      0.0      20  250000
+    Replace at 3620         2.7     36.0      40  127000
+    Parts due now: 13
+
+    """
+
+  expect_pumps_forecast("--planned 2400 --emergency 15000", 5200, section)
+}
+
+test "a period of over 20 replacement ages gets no forecast" with scenarios {
+  section = """
+    No forecast: try a shorter period.
+
+    """
+
+  expect_pumps_forecast("--planned 800 --emergency 5000", 72500, section)
+}
+
+test "an age that's only an if isn't forecast, and nor is a removed part" with scenarios {
+  input = """
+    status,age,last_ok
+    failed,3000,
+    failed,5000,
+    failed,9000,
+    running,4000,
+    running,2000,
+    running,7000,
+    removed,8500,
+
+    """
+
+  report = """
+    7 records: 3 failed, 0 found dead, 3 still running, 1 removed
+
+    Model          Shape  Scale  Median life  Mean life  Log-likelihood
+    Constant risk      1  12830         8895      12830          -31.38
+    Weibull        2.604   8760         7610       7781          -29.94
+
+    The records don't show that risk changes with age, so constant risk is used.
+    The evidence for a change is 2.88, and over 3.84 is taken as real.
+
+    Share of parts surviving
+     Age  Observed  Constant risk  Weibull
+    3000     83.3%          79.2%    94.0%
+    5000     62.5%          67.7%    79.3%
+    9000      0.0%          49.6%    34.2%
+
+    Fit check: too few failures to judge, which takes 15.
+    The widest gap is at age 9000: 0.0% observed, 49.6% fitted.
+
+    Recommendation: run to failure.
+    The model's risk doesn't rise with age, so a new part is no safer.
+    Running to failure costs 0.5844 per unit of age.
+    Caution: wear isn't ruled out, so run this again as more records come in.
+    If the Weibull fit is right, replacing at age 3880 would save 47.2%.
+    If risk is constant, doing so would cost 45.3% more.
+
+    Forecast for a period of 6000
+    Parts in service: 3
+    Policy          Breakdowns  Planned  Spares   Cost
+    Run to failure         1.4      0.0       4  10500
+
+    """
+
+  with_tool(() => {
+    expect run_command("--planned 1200 --emergency 7500 --period 6000", input: input)
+      == CommandResult { stdout: report }
+  })
+}
+
+test "a forecast needs no costs, and risk may fall with age" with scenarios {
+  input = """
+    status,age,last_ok
+    failed,5,
+    failed,20,
+    failed,60,
+    failed,150,
+    failed,400,
+    failed,1300,
+    failed,4200,
+    running,0,
+    running,30,
+    running,2500,
+    running,6000,
+    removed,9000,
+
+    """
+
+  report = """
+    12 records: 7 failed, 0 found dead, 4 still running, 1 removed
+
+    Model           Shape  Scale  Median life  Mean life  Log-likelihood
+    Constant risk       1   3381         2343       3381          -63.88
+    Weibull        0.3842   3031         1168      11300          -56.94
+
+    Risk falls with age, so the Weibull model is used.
+    The evidence for a change is 13.88, and over 3.84 is taken as real.
+
+    Share of parts surviving
+     Age  Observed  Constant risk  Weibull
+       5     90.9%          99.9%    91.8%
+      20     81.8%          99.4%    86.5%
+      60     71.6%          98.2%    80.1%
+     150     61.4%          95.7%    73.0%
+     400     51.1%          88.8%    63.2%
+    1300     40.9%          68.1%    48.6%
+    4200     27.3%          28.9%    32.2%
+    9000     27.3%           7.0%    21.9%
+
+    Fit check: too few failures to judge, which takes 15.
+    The widest gap is at age 400: 51.1% observed, 63.2% fitted.
+
+    For a recommendation, give --planned and --emergency.
+
+    Forecast for a period of 1000
+    Parts in service: 4
+    Policy          Breakdowns  Planned  Spares
+    Run to failure         1.8      0.0       5
+
+    """
+
+  with_tool(() => {
+    expect run_command("--period 1000", input: input) == CommandResult { stdout: report }
+  })
+}
+
+test "records that can't measure wear get no forecast" with scenarios {
+  input = """
+    status,age,last_ok
+    found_dead,1000,900
+    found_dead,1000,900
+    found_dead,1000,900
+    running,850,
+    running,880,
+
+    """
+
+  report = """
+    5 records: 0 failed, 3 found dead, 2 still running
+
+    Model          Shape  Scale  Median life  Mean life  Log-likelihood
+    Constant risk      1   1526         1058       1526          -11.18
+
+    No Weibull fit: no part was seen working beyond an age by which another had failed.
+    Constant risk is used instead.
+
+    Share of parts surviving
+     Age  Observed  Constant risk
+     900    100.0%          55.4%
+    1000      0.0%          51.9%
+
+    Fit check: too few failures to judge, which takes 15.
+    The widest gap is at age 1000: 0.0% observed, 51.9% fitted.
+
+    For a recommendation, give --planned and --emergency.
+
+    No forecast: these records can't measure how risk changes with age.
+
+    """
+
+  with_tool(() => {
+    expect run_command("--period 100", input: input) == CommandResult { stdout: report }
+  })
+}
+
+test "there's no forecast if no part is in service" with scenarios {
+  input = """
+    status,age,last_ok
+    failed,900,
+    failed,2500,
+    removed,4000,
+
+    """
+
+  report = """
+    3 records: 2 failed, 0 found dead, 0 still running, 1 removed
+
+    Model          Shape  Scale  Median life  Mean life  Log-likelihood
+    Constant risk      1   3700         2565       3700          -18.43
+    Weibull        1.392   3477         2672       3172          -18.31
+
+    The records don't show that risk changes with age, so constant risk is used.
+    The evidence for a change is 0.25, and over 3.84 is taken as real.
+
+    Share of parts surviving
+     Age  Observed  Constant risk  Weibull
+     900     66.7%          78.4%    85.9%
+    2500     33.3%          50.9%    53.2%
+    4000     33.3%          33.9%    29.7%
+
+    Fit check: too few failures to judge, which takes 15.
+    The widest gap is just before age 900: 100.0% observed, 78.4% fitted.
+
+    For a recommendation, give --planned and --emergency.
+
+    No forecast: no part is in service.
+
+    """
+
+  with_tool(() => {
+    expect run_command("--period 1000", input: input) == CommandResult { stdout: report }
+  })
+}
+
+test "with no fit, there's no word of a forecast" with scenarios {
+  input = """
+    status,age,last_ok
+    removed,900,
+    removed,2500,
+    running,4000,
+
+    """
+
+  report = """
+    3 records: 0 failed, 0 found dead, 1 still running, 2 removed
+
+    No fit: no part has failed, so there's no lifetime to estimate.
+
+    """
+
+  with_tool(() => {
+    expect run_command("--planned 1200 --emergency 7500 --period 1000", input: input)
+      == CommandResult { stdout: report }
+  })
+}
