@@ -2,7 +2,7 @@
 import ./analysis { Analysis, Findings }
 import ./demand { Demand }
 import ./figures
-import ./records { Age, Fleet }
+import ./records { Fleet, Record }
 import ./renewal
 import ./replacement { Costs }
 import ./weibull { Life }
@@ -74,6 +74,8 @@ fn work_out(fleet: Fleet, findings: Findings, costs: Costs?, period: Period) -> 
       and identical(ages, fleet.records().filter_map(record => record.age_in_service()))
   }
 
+  claim before priced(_, given) { given == costs }
+
   claim if succeeds {
     result.in_service == fleet.records().count(record => record is :running(_))
       and result.period == period
@@ -108,6 +110,7 @@ fn work_out(fleet: Fleet, findings: Findings, costs: Costs?, period: Period) -> 
   claim if succeeds { 0.2 <= findings.fits.life_in_use().shape <= 50.0 }
 
   ages = fleet.ages_in_service()
+  proof counts_agree(fleet.records(), recommended_age(findings) else 0.0)
   if ages.is_empty() { fail NoForecast.none_in_service }
   if findings.fits.weibull is :no_failure_outlived { fail NoForecast.cannot_tell }
 
@@ -133,6 +136,15 @@ fn work_out(fleet: Fleet, findings: Findings, costs: Costs?, period: Period) -> 
 
   is_poor_fit = findings.verdict is :poor
   Figures { period, in_service: ages.size, run_to_failure, scheduled, is_poor_fit }
+}
+
+proof fn counts_agree(records: [Record], limit: F64) {
+  spec ages = records.filter_map(record => record.age_in_service())
+  claim ages.size == records.count(record => record is :running(_))
+  claim ages.count(age => age >= limit)
+    == records.count(record => record is :running(age) and age >= limit)
+
+  if not records.is_empty() { counts_agree(records[..records.size - 1], limit) }
 }
 
 fn is_too_long(period: Period, life: Life, replace_at: F64?) -> Bool {

@@ -63,6 +63,8 @@ fn main() -> u8 {
     last forecast.of returned some(found) and identical(found, shown)
   }
 
+  claim after forecast.of(_, _, _) returned some(_) { report.forecast_section called }
+
   // The period reaches neither the analysis nor its report, so a forecast only adds to the end.
   claim if result == 0 and cli.read<Options> never failed {
     last report.render returned text
