@@ -1,6 +1,7 @@
 # Part Lifetime Estimator
 Fits lifetimes to failed and still-running parts, checks the fit against what was observed, and
-says whether replacing parts on a schedule would cost less than waiting for breakdowns.
+says whether replacing parts on a schedule would cost less than waiting for breakdowns. It can also
+forecast the next period's breakdowns, spares and cost.
 
 ## Running it
 Building needs a C compiler, since the program calls the GNU C library's `expm1`, `log1p` and
@@ -41,7 +42,8 @@ That prints:
     It saves 49.3%, and 10.5% of parts will still fail first.
 
 `--planned` is the cost of one planned replacement, and `--emergency` is the whole cost of one
-breakdown. Leave both out to see just the fits. With no file, or `-`, it reads standard input.
+breakdown. Leave both out to see just the fits. `--period` adds [a forecast](#the-forecast). With no
+file, or `-`, it reads standard input.
 
 It exits with 0 after a report, even one with no fit, 1 for a bad record, 2 for a bad option or an
 unreadable file, and 3 if the output was lost.
@@ -64,6 +66,9 @@ and so are rows that have only spaces, tabs and commas.
 
 If a failure's age is only roughly known, such as to the year, enter it as `found_dead`.
 
+**If you entered parts that were taken out as `running`, re-enter them as `removed`.** Otherwise the
+forecast takes them to be still in service.
+
 ## Reading the report
 - **The models** are maximum-likelihood fits. A shape above 1 means that risk rises with age. The
   scale is the age by which 63% have failed. The evidence is the likelihood-ratio statistic.
@@ -85,6 +90,40 @@ If a failure's age is only roughly known, such as to the year, enter it as `foun
       If the Weibull fit is right, replacing at age 3880 would save 47.2%.
       If risk is constant, doing so would cost 45.3% more.
 
+## The forecast
+`--period` is how much longer each `running` part will be used, in the unit of age.
+
+    out/lifetime examples/pumps.csv --planned 800 --emergency 5000 --period 750
+
+That ends the report with:
+
+    Forecast for a period of 750
+    Parts in service: 20
+    Policy           Breakdowns  Planned  Spares   Cost
+    Run to failure          2.6      0.0       5  13200
+    Replace at 3620         0.3     15.9      17  14100
+    Parts due now: 13
+    The schedule costs more in this period, but less in the long run.
+
+It rests on the model in use. Each part starts from its present age, and parts fail independently. A
+part that breaks down or is replaced gives way at once to a new one, which may need replacing too.
+
+- **Breakdowns, Planned and Cost** are expected values. Without costs, there's no Cost column.
+- **Spares** is the fewest that cover all replacements, of both kinds, with at least a 95% chance.
+  **It takes the fit as exact.** A fit from few failures may be well off, and then so is that chance.
+- **The second row** appears only if a schedule is recommended. Parts at or past its age are due now,
+  and are replaced at the start as planned work. A replacement at the period's very end counts.
+- Each figure may be off by 0.1% before it's rounded, and the 95% by 0.1 of a point. Nothing is
+  random, so the same input always gives the same report.
+
+With no fit, there's no such section. Otherwise it says "No forecast" for the first of these reasons:
+
+1. No part is in service.
+2. No part outlived a failure, so the records can't measure how risk changes with age.
+3. The shape in use is below 0.2 or above 50, or a figure is beyond a float's range.
+4. The period is over 20 times the model's median life, or over 20 times the recommended age. No
+   figure is worked out then, so none is found to be out of range.
+
 ## How sure it is
 The proofs are about which records and which model go where, and about the decisions. None of them
 says that a calculated number is right.
@@ -94,11 +133,11 @@ says that a calculated number is right.
   status names and with the ages in its cells. Each cell is taken from the only column that has that
   name. Only a row whose cells are all blank is skipped, before the header or after it.
 - **Counting.** Each record is counted once, as its own kind and with its own ages, and a running
-  part is never in the failure count.
+  or removed part is never in the failure count.
 - **What the statistics are given.** The fits get each failure once and each part's time at work
-  once, and a running part only as time at work. The fit check gets each part's time at work once,
-  and the right number of failures. The observed curve gets one entry for each record, marked as
-  running just if that part is.
+  once, and a running or removed part only as time at work. The fit check gets each part's time at
+  work once, and the right number of failures. The observed curve gets one entry for each record,
+  marked as a survivor just if that part is running or removed.
 - **No fit.** If no part has failed, there's no fit and no recommendation. "No part has failed",
   "no part was ever seen working" and "no part outlived a failure" are given as reasons only
   when the records bear them out.
@@ -117,8 +156,17 @@ says that a calculated number is right.
   worked out from the same age, the constant-risk fit and your costs.
 - **Each caution** is attached just when it's called for. The one about an untried age is attached
   just when no part of any kind, including a running one, is known to have reached that age.
+- **The parts in a forecast** are just the running ones. Each policy's totals are made from groups
+  that hold each of those parts once, and no other. The counts of parts in service and due now are
+  right.
+- **The forecast's policies** are worked out from the model in use, your period and your costs. It
+  has a schedule just when one was recommended, and for that very age. It's marked as resting on a
+  poor fit just when the fit check says so.
+- **No forecast.** There are no figures without a fit, or for a shape below 0.2 or above 50. The
+  first two reasons above are given just when they apply, in that order.
 - **The output.** A run that exits with 0, other than for help, has printed just the report that was
-  written from that analysis of its input.
+  written from that analysis of its input, and then any forecast's section. The period is given to
+  neither the analysis nor that report.
 
 ### Checked on every run
 A recommended schedule's cost is no higher than that of running to failure, and its saving is the
@@ -134,10 +182,14 @@ float's range. If the check ever failed, the program would stop without a report
   cheapest, and how wide each found-dead window is taken to be. The fits and the observed curve are
   compared with published results and with plain formulas, the fit check with a plain version and
   with simulated fleets, the advice with a plain search, and the extra cost with a plain sum.
+- **The forecast's figures,** so also that each group is weighted by its size, and that a period
+  brings a forecast at all. They're compared with Poisson's formula, a published series, simulated
+  periods, a finer calculation, and following and adding up the parts one at a time.
 - **The other refusals:** that ages are too far apart, that older parts were found dead no more
-  often, that no schedule is worth searching for, and that the best age is out of range.
+  often, that no schedule is worth searching for, that the best age is out of range, and a forecast's
+  last two reasons.
 - **The report's words and figures,** so also that both "if" lines are printed. The proofs stop at
   the results that it's written from.
 
 Nothing is proved about the C library. A million records take about a second, or up to about 20 if
-many were found dead.
+many were found dead. A forecast for a million parts in service adds up to about 5 seconds.
