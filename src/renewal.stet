@@ -99,10 +99,11 @@ pub fn Renewals.outlook(self, age: F64) -> Outlook {
 
   // A part at or past the age is due at once, and one that's due at the period's very end counts.
   wait = max(replace_at - age, 0.0)
-  due_in = wait / @span
   slack = rounding * replace_at * F64(@period.spans + 1)
-  after_due = if wait - @period.share * @span <= slack {
-    Time { spans: @period.spans, share: max(@period.share - due_in, 0.0) }
+  is_within_share = wait - @period.share * @span <= slack
+  due_in = if is_within_share { min(wait / @span, @period.share) } else { wait / @span }
+  after_due = if is_within_share {
+    Time { spans: @period.spans, share: @period.share - due_in }
   } else if @period.spans > 0 {
     Time { spans: @period.spans - 1, share: 1.0 + @period.share - due_in }
   } else {

@@ -154,3 +154,8 @@ test "rare breakdowns keep their digits, since each may cost a great deal" {
   outlook = Renewals(life_of(20.0, 100.0), 1.0, 2.5).outlook(3.0)
   expect (outlook.breakdowns / (2e-40 + 0.005.powi(20))).is_near(1.0, 1e-7)
 }
+
+test "a part that's due within a rounding is replaced, however short the period" {
+  outlook = Renewals(life_of(2.0, 1e305), 1e300, 1e-300).outlook(1e300.nextafter(0.0))
+  expect outlook.planned == 1.0 and outlook.chance_of(1) == 1.0
+}
