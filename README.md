@@ -110,13 +110,13 @@ part that breaks down or is replaced gives way at once to a new one, which may n
 
 - **Breakdowns, Planned and Cost** are expected values. Without costs, there's no Cost column.
 - **Spares** is the fewest that cover all replacements, of both kinds, with at least a 95% chance.
-  **It takes the fit as exact.** A fit from few failures may be well off, and then so is that chance.
-- **The second row** appears only if a schedule is recommended. Parts at or past its age are due now,
-  and are replaced at the start as planned work. A replacement at the period's very end counts.
+  **It takes the fit as exact.** A fit from few failures may be well off, and so may that chance.
+- **The second row** appears only if a schedule is recommended. Parts at or past its age are due
+  now, and are replaced at the start as planned work. A replacement at the period's very end counts.
 - Each figure may be off by 0.1% before it's rounded, and the 95% by 0.1 of a point. Nothing is
   random, so the same input always gives the same report.
 
-With no fit, there's no such section. Otherwise it says "No forecast" for the first of these reasons:
+With no fit, there's no such section. Otherwise the first of these that applies stops a forecast:
 
 1. No part is in service.
 2. No part outlived a failure, so the records can't measure how risk changes with age.
@@ -186,8 +186,8 @@ float's range. If the check ever failed, the program would stop without a report
   brings a forecast at all. They're compared with Poisson's formula, a published series, simulated
   periods, a finer calculation, and following and adding up the parts one at a time.
 - **The other refusals:** that ages are too far apart, that older parts were found dead no more
-  often, that no schedule is worth searching for, that the best age is out of range, and a forecast's
-  last two reasons.
+  often, that no schedule is worth searching for, that the best age is out of range, and a
+  forecast's last two reasons.
 - **The report's words and figures,** so also that both "if" lines are printed. The proofs stop at
   the results that it's written from.
 
