@@ -23,8 +23,9 @@ test "only running parts are in service, and each of them once" (smalls: List<Sm
   count = smalls.count(small => small is :survivor(_)) + 1
   :fitted(findings) = analysis.analyze(records, none).outcome else panic("a part has failed")
   (model, fit) = findings.fits.chosen()
-  if fit.life.shape < 0.2 or fit.life.median() < 0.1 {
-    reason: NoForecast = if fit.life.shape < 0.2 { :too_extreme } else { :period_too_long }
+  is_extreme = fit.life.shape < 0.2 or fit.life.shape > 50.0
+  if is_extreme or fit.life.median() < 0.1 {
+    reason: NoForecast = if is_extreme { :too_extreme } else { :period_too_long }
     expect forecast_for(records, 2.0, none) == :refused(reason)
     return
   }
