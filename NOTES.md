@@ -1,9 +1,11 @@
 # Notes
 
 ## Open questions about the spec
-- If the period is too long, and its cost would also be beyond a float's range, which message is
-  wanted? The ticket lists "too extreme" first, but no figure is worked out for such a period. So
-  for now it's "try a shorter period". A shape outside the limits does come first.
+- The last service before the best age can be so early that replacing there costs more than waiting
+  for breakdowns. The ticket would recommend it, but rule 5 forbids that, so for now the advice is
+  "run to failure". Should the next service be recommended instead, where it would save? With
+  examples/pumps.csv, `--planned 5000 --emergency 7500` gives age 8990. With `--service-every 4500`,
+  the first service would cost more than waiting, and the second is nearly as good as 8990.
 
 ## Rules that must always hold
 1. A part that's still running, or was removed while it worked, is never counted as a failure.
@@ -22,6 +24,9 @@
     never is.
 11. Asking for a forecast never changes the rest of the report, and it never shows a schedule that
     wasn't recommended.
+12. With `--service-every`, every replacement age in my report falls on a service.
+13. The figures that I'm shown are for the age that I'm shown.
+14. Without `--service-every`, services play no part in my report.
 
 ## Other rules
 - One bad row refuses the whole file.
@@ -37,7 +42,7 @@
 - Column names and statuses ignore case, and spaces around a cell are ignored.
 - A failure at age 0 is refused, since no Weibull fit is likeliest then. A part may be running at 0.
 - `last_ok` has to be below `age`, and is refused on any row but `found_dead`.
-- Costs and the period have to be above 0.
+- Costs, the period and the time between services have to be above 0.
 - Outside the forecast and the report's first line, a `removed` part is treated just as a `running`
   one, here too. The first line counts removed parts only if there are some.
 - If every record is a part found dead with `last_ok` 0, or running at 0, there's no fit.
@@ -56,7 +61,12 @@
 - A poor fit doesn't withhold the advice.
 - A saving of less than 0.1% counts as a tie, and gets "run to failure".
 - The replacement age is rounded down to the fewest digits, three or more, that keep its cost within
-  0.01% of the best. The costs that are shown are for that rounded age.
+  0.01% of the best. `--service-every` starts from that age, and the service's age isn't shortened.
+- A schedule that's moved to a service still has to save 0.1%, or there's no schedule and no "if".
+  If even the first service is too late, the reason is the usual "No schedule would save enough to
+  matter". If the service is too early, the report says that, since a later one might save.
+- The time between services is read to a float's 15 or more digits. Its multiples are exact, and
+  one with more digits than a float holds is priced and shown as the nearest float.
 - The advice has a caution if the fit is poor, if no part has been seen working at the recommended
   age, or if constant risk was used although the records hint at wear.
 - A failed or running part has been seen working at its `age`, and one found dead at its `last_ok`.
@@ -68,6 +78,7 @@
   which a float holds only to about 15 digits.
 - A forecast is "too extreme" if a cost is too large or too small for a float, or rests on a number
   of replacements that's too small for one. Without costs, such a number is shown as 0.0.
+- A period that's too long gets "try a shorter period", even if its cost would be out of range too.
 - The limit on the period uses the unrounded median life.
 - The counts of parts in service and due now have commas, as in the first line. The table has none.
 - The forecast's caution about a poor fit is given even without costs, but not after "No forecast".
