@@ -5,6 +5,7 @@ import ./misfit { Verdict }
 import ./observed { Point }
 import ./records { Fleet, Record }
 import ./replacement { Advice, Costs, Stakes }
+import ./services { Interval }
 
 // A schedule's cost, its saving and the cost of waiting come from three formulas. This checks them
 // against each other on every run, so a report can't show figures that disagree.
@@ -26,7 +27,7 @@ pub data Findings { fits: Fits, curve: List<Point>, verdict: Verdict, conclusion
 pub type Outcome = fitted(Findings) | unfitted(NoFit)
 pub data Analysis { fleet: Fleet, outcome: Outcome }
 
-pub fn analyze(records: [Record], costs: Costs?) -> Analysis {
+pub fn analyze(records: [Record], costs: Costs?, service_every: Interval? = none) -> Analysis {
   // Each record is counted once, and a running or removed part isn't a failure.
   claim is_permutation(result.fleet.records(), records)
   claim result.fleet.size() == records.size
@@ -74,9 +75,10 @@ pub fn analyze(records: [Record], costs: Costs?) -> Analysis {
   }
 
   claim if result.outcome is :fitted(findings) and findings.conclusion is :decided(decision) {
-    any replacement.advise(life, given) returned advice {
+    any replacement.advise(life, given, interval) returned advice {
       identical(life, findings.fits.life_in_use())
         and costs == given
+        and interval == service_every
         and identical(advice, decision.advice)
     }
   }
@@ -134,10 +136,11 @@ pub fn analyze(records: [Record], costs: Costs?) -> Analysis {
   // If a Weibull fit was passed over, the stakes are those between it and the constant-risk fit.
   claim if result.outcome is :fitted(findings) and findings.conclusion is :decided(decision) {
     if findings.fits.weibull is :fitted(weibull) and not findings.fits.shows_change() {
-      any replacement.stakes(wearing, constant, given) returned stakes {
+      any replacement.stakes(wearing, constant, given, interval) returned stakes {
         identical(wearing, weibull.life)
           and identical(constant, findings.fits.constant.life)
           and costs == given
+          and interval == service_every
           and identical(stakes, decision.stakes)
       }
     } else {
@@ -158,20 +161,31 @@ pub fn analyze(records: [Record], costs: Costs?) -> Analysis {
   fits = fitting.fit(fleet) catch reason { return Analysis { fleet, outcome: :unfitted(reason) } }
   curve = observed.curve(fleet)
   verdict = misfit.judge(fleet, fits.chosen().1.life)
-  conclusion = if costs is some(given) { conclude(fleet, fits, verdict, given) } else { :no_costs }
+  conclusion = if costs is some(given) {
+    conclude(fleet, fits, verdict, given, service_every)
+  } else {
+    :no_costs
+  }
+
   Analysis { fleet, outcome: :fitted(Findings { fits, curve, verdict, conclusion }) }
 }
 
-fn conclude(fleet: Fleet, fits: Fits, verdict: Verdict, costs: Costs) -> Conclusion {
+fn conclude(
+  fleet: Fleet,
+  fits: Fits,
+  verdict: Verdict,
+  costs: Costs,
+  service_every: Interval?,
+) -> Conclusion {
   // Constant risk is only a stand-in here. If planned work is no cheaper, the risk doesn't matter.
   if fits.weibull is :no_failure_outlived and costs.planned < costs.emergency {
     return :cannot_tell
   }
 
   (model, fit) = fits.chosen()
-  advice = replacement.advise(fit.life, costs)
+  advice = replacement.advise(fit.life, costs, service_every)
   stakes = if model is :constant and fits.weibull is :fitted(weibull) {
-    replacement.stakes(weibull.life, fits.constant.life, costs)
+    replacement.stakes(weibull.life, fits.constant.life, costs, service_every)
   } else {
     none
   }

@@ -40,7 +40,7 @@ fn read_input(file: cli.FileOrDash?) -> Text {
 fn main() -> u8 {
   // Each stage gets just what the one before it gave, so no record is lost or added between them.
   claim before reading.parse_records(text) { last read_input returned input and input == text }
-  claim before analysis.analyze(records, costs) {
+  claim before analysis.analyze(records, costs, _) {
     last reading.parse_records returned parsed
       and identical(parsed, records)
       and any cli.read<Options>(_, _, _, _, _) returned options {
@@ -53,7 +53,7 @@ fn main() -> u8 {
   }
 
   claim before forecast.of(used, costs, period) {
-    last analysis.analyze(_, analyzed_costs) returned found
+    last analysis.analyze(_, analyzed_costs, _) returned found
       and identical(found, used)
       and analyzed_costs == costs
       and any cli.read<Options>(_, _, _, _, _) returned options { options.period == period }

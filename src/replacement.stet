@@ -5,6 +5,7 @@
 import ./figures
 import ./libm { Libm, failure_chances }
 import ./roots
+import ./services { Interval }
 import ./weibull { Life }
 
 // A smaller saving than this counts as a tie, which isn't worth keeping a schedule for.
@@ -36,7 +37,9 @@ pub fn Schedule.agrees_with(self, waiting_rate: F64) -> Bool {
     and (not has_all_digits or (@cost_rate / waiting_rate).is_near(@relative_cost, 1e-6))
 }
 
-pub type Reason = risk_not_rising | planned_not_cheaper | saving_too_small
+fn Schedule.saves_enough(self) -> Bool { @relative_cost <= 1.0 - min_saving }
+
+pub type Reason = risk_not_rising | planned_not_cheaper | saving_too_small | service_too_early
 
 pub type Advice =
   | replace(Schedule)
@@ -101,7 +104,19 @@ fn best_schedule(life: Life, costs: Costs) -> Schedule? {
   none
 }
 
-pub fn advise(life: Life, costs: Costs) -> Advice {
+// Moves a schedule to a routine service, where it may save nothing, or cost more than waiting.
+fn advise_at_service(life: Life, costs: Costs, best_age: F64, interval: Interval) -> Advice {
+  age = services.age_for(best_age, interval)
+
+  // So late an age can't save enough, and pricing it might overflow.
+  if life.hazard(age) > max_hazard { return :run_to_failure(:saving_too_small) }
+
+  schedule = price(life, costs, age, life.log_hazard(age))
+  if schedule.saves_enough() { return :replace(schedule) }
+  :run_to_failure(if age < best_age { :service_too_early } else { :saving_too_small })
+}
+
+pub fn advise(life: Life, costs: Costs, service_every: Interval? = none) -> Advice {
   // Level or falling risk always means running to failure, and that reason is given only then.
   claim (result is :run_to_failure(:risk_not_rising)) == not (life.shape > 1.0)
 
@@ -113,15 +128,18 @@ pub fn advise(life: Life, costs: Costs) -> Advice {
   claim (result is :run_to_failure(:planned_not_cheaper))
     == (life.shape > 1.0 and costs.planned >= costs.emergency)
 
-  // The schedule is the one that the search found, and one that saves 0.1% is never passed over.
-  claim if result is :replace(schedule) {
+  // Without services, the schedule is the one that the search found, and one that saves 0.1% is
+  // never passed over.
+  claim if service_every is none and result is :replace(schedule) {
     any best_schedule(searched, given) returned some(best) {
       identical(searched, life) and given == costs and identical(best, schedule)
     }
   }
 
   claim every best_schedule returned found {
-    if found is some(best) and best.relative_cost <= 0.999 { result is :replace(_) }
+    if service_every is none and found is some(best) and best.relative_cost <= 0.999 {
+      result is :replace(_)
+    }
   }
 
   claim if result is :out_of_range { best_schedule returned none }
@@ -133,9 +151,10 @@ pub fn advise(life: Life, costs: Costs) -> Advice {
     return :run_to_failure(:saving_too_small)
   }
 
-  schedule = best_schedule(life, costs) else return :out_of_range
-  if schedule.relative_cost <= 1.0 - min_saving { return :replace(schedule) }
-  :run_to_failure(:saving_too_small)
+  best = best_schedule(life, costs) else return :out_of_range
+  if not best.saves_enough() { return :run_to_failure(:saving_too_small) }
+  interval = service_every else return :replace(best)
+  advise_at_service(life, costs, best.age, interval)
 }
 
 // Both sides of a bet that parts wear: the schedule that would be advised if they do, and what it
@@ -143,10 +162,15 @@ pub fn advise(life: Life, costs: Costs) -> Advice {
 pub data Stakes { schedule: Schedule, extra_cost: F64 }
 
 // Returns none if the life `wearing` wouldn't get a schedule.
-pub fn stakes(wearing: Life, constant: Life, costs: Costs) -> Stakes? {
+pub fn stakes(
+  wearing: Life,
+  constant: Life,
+  costs: Costs,
+  service_every: Interval? = none,
+) -> Stakes? {
   // There are stakes just when that life's advice is a schedule, and they're for that schedule.
-  claim any advise(life, given) returned advice {
-    identical(life, wearing) and given == costs and match result {
+  claim any advise(life, given, interval) returned advice {
+    identical(life, wearing) and given == costs and interval == service_every and match result {
       some(found) => advice is :replace(schedule) and identical(schedule, found.schedule)
       none => advice is not :replace(_)
     }
@@ -162,7 +186,7 @@ pub fn stakes(wearing: Life, constant: Life, costs: Costs) -> Stakes? {
     }
   }
 
-  :replace(schedule) = advise(wearing, costs) else return none
+  :replace(schedule) = advise(wearing, costs, service_every) else return none
   Stakes { schedule, extra_cost: extra_cost(constant, costs, schedule.age) }
 }
 

@@ -183,3 +183,60 @@ test "the units of age and of cost don't change the extra cost" {
   costs = Costs { planned: 2.0 * cost_unit, emergency: 5.0 * cost_unit }
   expect extra_cost(life_of(1.0, age_unit), costs, 2.0.ln() * age_unit).is_near(0.4, 1e-12)
 }
+
+test "at a service, a schedule has that age's plain figures, and is kept just if it still saves" {
+  shape = each(1.3, 2.0, 3.5, 10.0)
+  costs = Costs { planned: each(1.0, 10.0, 30.0), emergency: 100.0 }
+  life = life_of(shape, 100.0)
+  :replace(best) = advise(life, costs) else panic("a schedule would save")
+  for interval in [1.0, 7.0, 25.0, 40.0, 90.0, 115.0, 130.0, 300.0] {
+    age = interval * max((best.age / interval).floor(), 1.0)
+    rate = plain_rates(shape, costs, age).last() else panic("there are rates")
+    relative_cost = rate / run_to_failure_rate(life, costs)
+    advice = advise(life, costs, interval)
+    expect (advice is :run_to_failure(_)) == (relative_cost > 0.999)
+    if advice is :run_to_failure(_) { continue }
+    expect advice is :replace(schedule)
+      and schedule.age == age
+      and (schedule.cost_rate / rate).is_near(1.0, 1e-6)
+      and schedule.relative_cost.is_near(relative_cost, 1e-6)
+      and schedule.failure_share.is_near(1.0 - (-(age / 100.0).pow(shape)).exp(), 1e-12)
+  }
+}
+
+test "a service that costs more than waiting isn't advised, even as an if" {
+  life = life_of(10.0, 100.0)
+  costs = Costs { planned: 60.0, emergency: 100.0 }
+  rate = plain_rates(10.0, costs, 45.0).last() else panic("there are rates")
+  expect advise(life, costs) is :replace(_) and rate > 1.2 * run_to_failure_rate(life, costs)
+  expect advise(life, costs, 45.0) == :run_to_failure(:service_too_early)
+  expect stakes(life, life_of(1.0, 100.0), costs, 45.0) is none
+}
+
+test "a first service that hardly any part reaches isn't advised" {
+  // At a hazard of 720, the series for the time in service overflows.
+  interval = each(9.0, 11.0, 720.0, 1e300).sqrt()
+  expect advise(life_of(each(2.0, 1e9), 1.0), usual_costs, interval)
+    == :run_to_failure(:saving_too_small)
+}
+
+test "services don't change advice that has no age" {
+  (shape, planned, emergency) =
+    each((0.5, 1.0, 5.0), (4.0, 5.0, 5.0), (1.01, 1.0, 5.0), (4.0, 4.6, 5.0), (2.0, 1e-300, 1e300))
+
+  (life, costs) = (life_of(shape, 9.0), Costs { planned, emergency })
+  expect advise(life, costs) is not :replace(_)
+  expect advise(life, costs, each(1e-9, 2.0, 1e9)) == advise(life, costs)
+}
+
+test "any schedule at a service agrees with the cost of waiting" (
+  shape: Cost,
+  scale: Cost,
+  costs: Costs,
+  interval: Interval,
+) {
+  life = life_of(shape, scale)
+  if advise(life, costs, interval) is :replace(schedule) {
+    expect schedule.age >= interval and schedule.agrees_with(run_to_failure_rate(life, costs))
+  }
+}

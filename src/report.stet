@@ -144,6 +144,7 @@ table explanation(reason: Reason) -> Str {
   :risk_not_rising     => "The model's risk doesn't rise with age, so a new part is no safer."
   :planned_not_cheaper => "A planned replacement costs no less than a breakdown."
   :saving_too_small    => "No schedule would save enough to matter."
+  :service_too_early   => "The last service before the best age is too early to be worth using."
 }
 
 fn advice_lines(decision: Decision) -> List<Text> {

@@ -354,3 +354,23 @@ test "any records and period give a forecast with no NaN, infinity or negative f
   text = forecast_on(records, period, costs).lower_ascii()
   expect not text.contains("nan") and not text.contains("inf") and not text.contains(" -")
 }
+
+test "the report says why no service is recommended" {
+  records = failed([90.0, 100.0, 110.0])
+  costs = Costs { planned: 3.0, emergency: 5.0 }
+  (interval, reason) = each(
+    (50.0, "The last service before the best age is too early to be worth using."),
+    (200.0, "No schedule would save enough to matter."),
+  )
+
+  expect 50.0 < number_after(report_on(records, costs), "replace at age ") < 100.0
+  expect render(analysis.analyze(records, costs, interval))
+    .contains("Recommendation: run to failure.\n{reason}\nRunning to failure costs ")
+}
+
+test "an earlier service may be an age that parts have reached, and need no caution" {
+  young = failed([60.0, 70.0, 80.0, 90.0, 95.0]) + running(List.filled(500, 100.0))
+  text = render(analysis.analyze(young, usual_costs, 100.0))
+  expect report_on(young).contains("Caution: no part has been seen working at that age.")
+  expect text.contains("replace at age 100.\n") and not text.contains("Caution")
+}
