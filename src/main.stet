@@ -1,4 +1,4 @@
-// lifetime [FILE] [--planned COST --emergency COST] [--period LENGTH]
+// lifetime [FILE] [--planned COST --emergency COST [--service-every LENGTH]] [--period LENGTH]
 //
 // Reads the records from the named file, or from standard input, and prints the report.
 import cli
@@ -9,20 +9,25 @@ import ./forecast { Period }
 import ./reading
 import ./replacement { Cost, Costs }
 import ./report
+import ./services { Interval }
 
 // Fits lifetimes to parts' ages. FILE is a CSV with the columns status (failed, running, removed
 // or found_dead), age and, for found_dead, last_ok.
 data Options {
   file: cli.FileOrDash?,
-  planned: Cost?,    // the cost of one planned replacement
-  emergency: Cost?,  // the whole cost of one breakdown, with its replacement
-  period: Period?,   // forecast this much more use of each running part, in the unit of age
-} where (planned is none) == (emergency is none), "give both --planned and --emergency, or neither"
+  planned: Cost?,            // the cost of one planned replacement
+  emergency: Cost?,          // the whole cost of one breakdown, with its replacement
+  service_every: Interval?,  // plan replacements only at multiples of this age
+  period: Period?,           // forecast this much more use of each running part, in the unit of age
+}
+  where (planned is none) == (emergency is none), "give both --planned and --emergency, or neither",
+    service_every is none or planned is not none, "--service-every needs --planned and --emergency"
 
 Options is cli.Cli {
   file as "FILE",
   planned as "--planned COST",
   emergency as "--emergency COST",
+  service_every as "--service-every LENGTH",
   period as "--period LENGTH"
 }
 
@@ -40,11 +45,13 @@ fn read_input(file: cli.FileOrDash?) -> Text {
 fn main() -> u8 {
   // Each stage gets just what the one before it gave, so no record is lost or added between them.
   claim before reading.parse_records(text) { last read_input returned input and input == text }
-  claim before analysis.analyze(records, costs, _) {
+  claim before analysis.analyze(records, costs, service_every) {
     last reading.parse_records returned parsed
       and identical(parsed, records)
       and any cli.read<Options>(_, _, _, _, _) returned options {
-        costs?.planned == options.planned and costs?.emergency == options.emergency
+        costs?.planned == options.planned
+          and costs?.emergency == options.emergency
+          and service_every == options.service_every
       }
   }
 
@@ -84,7 +91,7 @@ fn main() -> u8 {
     }
   }
 
-  analyzed = analysis.analyze(records, options.costs())
+  analyzed = analysis.analyze(records, options.costs(), options.service_every)
   var output = report.render(analyzed)
   if options.period is some(period)
       and forecast.of(analyzed, options.costs(), period) is some(next) {

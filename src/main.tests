@@ -565,3 +565,149 @@ test "with no fit, there's no word of a forecast" with scenarios {
       == CommandResult { stdout: report }
   })
 }
+
+test "the time between services has to be a number above 0, as the period does" with scenarios {
+  with_tool(() => {
+    command = "unfailed.csv --planned 1200 --emergency 7500"
+    expect run_command("{command} --service-every 0").stderr.contains("above 0")
+    for length in ["=0", "=-5", "=soon", "=nan", "=inf", "=1e999", "=", ""] {
+      message = run_command("{command} --period{length}").stderr
+      expect run_command("{command} --service-every{length}")
+        == CommandResult { exit_code: 2, stderr: message.replace("--period", "--service-every") }
+    }
+  })
+}
+
+test "services need the costs" with scenarios {
+  with_tool(() => {
+    outcome = run_command("unfailed.csv --service-every 500" + each("", " --emergency 5"))
+    expect outcome.exit_code == 2 and outcome.stdout == "" and outcome.stderr.contains("--planned")
+  })
+}
+
+// Expects the findings that these records get with no options, and then this ending.
+fn expect_ending(records: [u8], options: Str, ending: Str) {
+  with_tool(() => {
+    write_file("records.csv", records)
+    plain = run_command("records.csv").stdout
+    findings = plain.trim_suffix("For a recommendation, give --planned and --emergency.\n")
+    expect run_command("records.csv {options}") == CommandResult { stdout: findings + ending }
+  })
+}
+
+test "the age falls back to the last service, and the figures follow it" with scenarios {
+  ending = """
+    Recommendation: replace at age 3500.
+    That costs 0.5299 per unit of age, against 1.043 for running to failure.
+    It saves 49.2%, and 9.6% of parts will still fail first.
+
+    """
+
+  expect_ending(pumps, "--planned 1200 --emergency 7500 --service-every 500", ending)
+}
+
+test "an age that's on a service stays" with scenarios {
+  ending = """
+    Recommendation: replace at age 3620.
+    That costs 0.5294 per unit of age, against 1.043 for running to failure.
+    It saves 49.3%, and 10.5% of parts will still fail first.
+
+    """
+
+  expect_ending(pumps, "--planned 1200 --emergency 7500 --service-every 1810", ending)
+}
+
+test "the first service may be later than the best age, and than any part has reached"
+    with scenarios {
+  ending = """
+    Recommendation: replace at age 10500.
+    That costs 0.9562 per unit of age, against 1.043 for running to failure.
+    It saves 8.3%, and 87.1% of parts will still fail first.
+    Caution: no part has been seen working at that age.
+
+    """
+
+  expect_ending(pumps, "--planned 1200 --emergency 7500 --service-every 10500", ending)
+}
+
+test "the forecast is for the service's age" with scenarios {
+  ending = """
+    Recommendation: replace at age 3000.
+    That costs 0.1814 per unit of age, against 0.3477 for running to failure.
+    It saves 47.8%, and 6.4% of parts will still fail first.
+
+    Forecast for a period of 3000
+    Parts in service: 20
+    Policy           Breakdowns  Planned  Spares   Cost
+    Run to failure         10.2      0.0      14  25500
+    Replace at 3000         1.3     33.9      36  16800
+    Parts due now: 15
+
+    """
+
+  expect_ending(pumps, "--planned 400 --emergency 2500 --service-every 1000 --period 3000", ending)
+}
+
+test "an age that's only an if falls on a service too" with scenarios {
+  input = """
+    status,age,last_ok
+    failed,3000,
+    failed,5000,
+    failed,9000,
+    running,4000,
+    running,2000,
+    running,7000,
+    running,8500,
+
+    """
+
+  ending = """
+    Recommendation: run to failure.
+    The model's risk doesn't rise with age, so a new part is no safer.
+    Running to failure costs 0.5844 per unit of age.
+    Caution: wear isn't ruled out, so run this again as more records come in.
+    If the Weibull fit is right, replacing at age 3000 would save 44.6%.
+    If risk is constant, doing so would cost 60.8% more.
+
+    """
+
+  expect_ending(input, "--planned 1200 --emergency 7500 --service-every 1000", ending)
+}
+
+test "the third service at 1.2 is at 3.6" with scenarios {
+  // The example's ages, in thousands.
+  var input = "status,age,last_ok\n"
+  for row in pumps.utf8_lossy().lines()[1..] {
+    [_, status, age, last_ok] = row.split(',').list() else panic("it has four cells")
+    input.add("{status},{age}e-3,{last_ok}" + if last_ok.is_empty() { "\n" } else { "e-3\n" })
+  }
+
+  ending = """
+    Recommendation: replace at age 3.6.
+    That costs 529.4 per unit of age, against 1043 for running to failure.
+    It saves 49.2%, and 10.3% of parts will still fail first.
+
+    """
+
+  expect_ending(input, "--planned 1200 --emergency 7500 --service-every 1.2", ending)
+}
+
+test "the forecast has no schedule if the service is too early to save" with scenarios {
+  with_tool(() => {
+    write_file("pumps.csv", pumps)
+    command = "pumps.csv --planned 5000 --emergency 7500 --period 3000"
+    expect run_command(command).stdout.contains("Replace at 8990")
+    text = run_command("{command} --service-every 4500").stdout
+    expect text.contains("Recommendation: run to failure.") and text.contains("Parts in service")
+    expect not text.lower_ascii().contains("replac")
+  })
+}
+
+test "the limit on the period goes by the service's age" with scenarios {
+  with_tool(() => {
+    write_file("pumps.csv", pumps)
+    command = "pumps.csv --planned 1200 --emergency 7500 --service-every 2000"
+    expect run_command("{command} --period 40000").stdout.contains("Replace at 2000")
+    expect run_command("{command} --period 40001").stdout.ends_with("try a shorter period.\n")
+  })
+}
