@@ -92,7 +92,8 @@ fn play(
 }
 
 test "an outlook matches many periods that are played out" {
-  (shape, replace_at) = each((0.3, none), (4.0, none), (1.3, 150.0), (2.7, 45.0), (12.0, 80.0))
+  (shape, replace_at) =
+    each((0.3, none), (4.0, none), (1.3, 150.0), (2.7, 45.0), (12.0, 80.0), (40.0, 102.0))
   period = each(30.0, 320.0)
   renewals = Renewals(life_of(shape, 100.0), replace_at, period)
   var rng = random.new(1)
@@ -115,8 +116,14 @@ test "an outlook matches many periods that are played out" {
 }
 
 test "a finer table changes no outlook" {
-  (shape, replace_at, period) =
-    each((0.2, none, 3.1), (0.6, none, 10.0), (50.0, none, 6.9), (1.2, 3.0, 9.4), (50.0, 0.93, 2.7))
+  (shape, replace_at, period) = each(
+    (0.2, none, 3.1),
+    (0.6, none, 10.0),
+    (50.0, none, 6.9),
+    (1.2, 3.0, 9.4),
+    (50.0, 0.93, 2.7),
+    (50.0, 1.03, 4.1),
+  )
 
   usual = Renewals(life_of(shape, 1.0), replace_at, period)
   var finer = Renewals { ..usual, steps: 2 * usual.steps, entries: [] }

@@ -17,7 +17,7 @@ make_records() {
 }
 
 forecast() {
-  timeout 50 "$PROGRAM" records.csv --planned 1 --emergency 20 --period "$1" > out
+  timeout 50 "$PROGRAM" records.csv --planned 1 --emergency 20 --period "$@" > out
   sed -n '/^Forecast/,$p' out
   grep -q '^Parts in service: 1,000,000$' out
 }
@@ -42,3 +42,7 @@ awk '/^Replace at / { ok = (($4 + $5) / (1e6 * 17000 / $3) - 1) ^ 2 < 0.02 ^ 2 &
 forecast 0.1
 awk '/^Replace at / { planned = $5 } /^Parts due now/ { gsub(",", ""); due = $4 }
   END { exit !(due > 100000 && planned >= due && planned < due + 200) }' out
+
+# A first service this late is reached by only 1 part in e, so most replacements are breakdowns.
+forecast 19000 --service-every 1000
+awk '/^Replace at 1000 / { ok = ($5 / ($4 + $5) - exp(-1)) ^ 2 < 0.02 ^ 2 } END { exit !ok }' out
