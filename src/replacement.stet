@@ -86,6 +86,15 @@ fn gain_from_waiting(shape: F64, costs: Costs, hazard: F64) -> F64 {
 // Returns the roundest schedule that's about as cheap as the best. It's priced as it will be shown,
 // since a steep life can have most of its failures within a rounding of the best age.
 fn best_schedule(life: Life, costs: Costs) -> Schedule? {
+  claim if result is some(schedule) {
+    last price(priced_life, given, age, log_hazard) returned priced
+      and identical(priced_life, life)
+      and given == costs
+      and identical(age, schedule.age)
+      and identical(log_hazard, life.log_hazard(age))
+      and identical(priced, schedule)
+  }
+
   log_hazard = try roots.find_zero(F64.smallest_normal().ln(), 0.0, max_hazard.ln(), log_hazard => {
     gain_from_waiting(life.shape, costs, log_hazard.exp())
   })
@@ -106,6 +115,26 @@ fn best_schedule(life: Life, costs: Costs) -> Schedule? {
 
 // Moves a schedule to a routine service, where it may save nothing, or cost more than waiting.
 fn advise_at_service(life: Life, costs: Costs, best_age: F64, interval: Interval) -> Advice {
+  // The schedule is at that service, and its figures were worked out for that very age.
+  claim if result is :replace(schedule) {
+    any services.age_for(from, length) returned service {
+      identical(from, best_age) and length == interval and identical(service, schedule.age)
+    }
+  }
+
+  claim if result is :replace(schedule) {
+    any price(priced_life, given, age, log_hazard) returned priced {
+      identical(priced_life, life)
+        and given == costs
+        and identical(age, schedule.age)
+        and identical(log_hazard, life.log_hazard(age))
+        and identical(priced, schedule)
+    }
+  }
+
+  // It's advised just if it still saves 0.1%.
+  claim every price returned priced { (result is :replace(_)) == (priced.relative_cost <= 0.999) }
+
   age = services.age_for(best_age, interval)
 
   // So late an age can't save enough, and pricing it might overflow.
@@ -139,6 +168,30 @@ pub fn advise(life: Life, costs: Costs, service_every: Interval? = none) -> Advi
   claim every best_schedule returned found {
     if service_every is none and found is some(best) and best.relative_cost <= 0.999 {
       result is :replace(_)
+    }
+  }
+
+  claim if service_every is none { advise_at_service never called }
+
+  // With services, the schedule is the one that would be advised without them, moved to a service.
+  claim if service_every is some(interval) and result is :replace(_) {
+    any best_schedule(searched, given) returned some(best) {
+      identical(searched, life)
+        and given == costs
+        and best.relative_cost <= 0.999
+        and any advise_at_service(moved_life, moved_costs, age, length) returned advice {
+          identical(moved_life, life)
+            and moved_costs == costs
+            and identical(age, best.age)
+            and length == interval
+            and identical(advice, result)
+        }
+    }
+  }
+
+  claim after best_schedule(_, _) returned some(best) {
+    if service_every is not none and best.relative_cost <= 0.999 {
+      any advise_at_service returned advice { identical(advice, result) }
     }
   }
 

@@ -24,6 +24,14 @@ fn with_zeros(digits: Int, zero_count: Size) -> Integer {
 }
 
 fn whole_age_for(age: Integer, interval: Integer) -> Integer {
+  // It's a service, the next one is past the age, and only the first may be past it too.
+  claim if interval.value() > 0 {
+    result.value() > 0
+      and result.value() % interval.value() == 0
+      and result.value() + interval.value() > age.value()
+      and (result.value() <= age.value() or result.value() == interval.value())
+  }
+
   passed = age.div_rem_floor(interval) else panic("the interval is above 0")
   if passed.quotient.sign() > 0 { passed.quotient.mul(interval) } else { interval }
 }
