@@ -42,7 +42,8 @@ That prints:
     It saves 49.3%, and 10.5% of parts will still fail first.
 
 `--planned` is the cost of one planned replacement, and `--emergency` is the whole cost of one
-breakdown. Leave both out to see just the fits. `--period` adds [a forecast](#the-forecast). With no
+breakdown. Leave both out to see just the fits. `--service-every` puts the replacement age on
+[a routine service](#routine-services), and `--period` adds [a forecast](#the-forecast). With no
 file, or `-`, it reads standard input.
 
 It exits with 0 after a report, even one with no fit, 1 for a bad record, 2 for a bad option or an
@@ -69,6 +70,10 @@ If a failure's age is only roughly known, such as to the year, enter it as `foun
 **If you entered parts that were taken out as `running`, re-enter them as `removed`.** Otherwise the
 forecast takes them to be still in service.
 
+**The records have to go back to when the first parts were installed.** A log that starts later
+misses the short lives that had already ended. Lifetimes then come out too long and Spares too low,
+even when the fit check passes.
+
 ## Reading the report
 - **The models** are maximum-likelihood fits. A shape above 1 means that risk rises with age. The
   scale is the age by which 63% have failed. The evidence is the likelihood-ratio statistic.
@@ -77,7 +82,8 @@ forecast takes them to be still in service.
 - **The fit check** asks whether the model in use needs its risk adjusted in any of five bands of
   age. It calls a right model poor at most about one time in 20, and often nearer one in 100. A pass
   is weak evidence when failures are few, or when parts were inspected only once or at few ages.
-- **The recommendation** has the lowest long-run cost, if each replacement is as good as new.
+- **The recommendation** has the lowest long-run cost, if each replacement is as good as new. That
+  may no longer be so once `--service-every` has moved it.
 - **There's no recommendation if no part outlived a failure** and a planned replacement is the
   cheaper kind. Such records can't measure how risk changes with age, even if they suggest sudden
   wear-out, as when 50 pumps all worked at 900 hours and were dead by 1,000. If a planned
@@ -89,6 +95,31 @@ forecast takes them to be still in service.
 
       If the Weibull fit is right, replacing at age 3880 would save 47.2%.
       If risk is constant, doing so would cost 45.3% more.
+
+## Routine services
+If planned work can only be done at a routine service, give `--service-every LENGTH` with the costs.
+It's a number above 0, in the unit of age. Each part's services fall at that age, twice that age,
+and so on.
+
+    out/lifetime examples/pumps.csv --planned 1200 --emergency 7500 --service-every 500
+
+That ends the report with:
+
+    Recommendation: replace at age 3500.
+    That costs 0.5299 per unit of age, against 1.043 for running to failure.
+    It saves 49.2%, and 9.6% of parts will still fail first.
+
+- **The age** is the last service at or before the age that you'd get without the option, or the
+  first service if there's none. So 3620 becomes 3500 with 500, stays 3620 with 1810, and becomes
+  5000 with 5000. The service after that one isn't tried, though it may be cheaper.
+- Decimals count as written, to 15 digits or more, so the third service at 1.2 is at 3.6.
+- The cost, the saving, the share that fail first, the cautions and the forecast are all for the new
+  age. The two "If" lines follow the same rule.
+- **If that service would cost more than waiting, or save under 0.1%,** no age is named, even as an
+  "if", and the advice is to run to failure.
+- Breakdowns are still mended at once, and parts that are due now are still replaced at the
+  forecast's start.
+- A report that names no replacement age stays as it is.
 
 ## The forecast
 `--period` is how much longer each `running` part will be used, in the unit of age.
@@ -146,7 +177,13 @@ says that a calculated number is right.
   from the costs that you gave.
 - **A schedule** is recommended only if the Weibull model is in use, its shape is above 1, a planned
   replacement costs less than a breakdown, and the calculated saving is at least 0.1%. If the search
-  finds a schedule that saves that much, it's recommended.
+  finds a schedule that saves that much, it's recommended, unless `--service-every` moves it. Its
+  figures are worked out from the very age that it names.
+- **With `--service-every`,** a schedule or an "if" is given only if one would be without it. Its
+  age is the service that was worked out from that one's age and your length. Once it's priced,
+  it's kept just if it still saves 0.1%. In whole numbers, that service is the last at or before the
+  age, or else the first. Turning decimals into whole numbers and back is only tested. Without the
+  option, no schedule is moved.
 - **No advice.** If no part outlived a failure and a planned replacement costs less than a
   breakdown, neither a schedule nor running to failure is recommended. That's the only case in which
   the result is that the records can't measure how risk changes.
@@ -186,7 +223,8 @@ float's range. If the check ever failed, the program would stop without a report
   brings a forecast at all. They're compared with Poisson's formula, a published series, simulated
   periods, a finer calculation, and following and adding up the parts one at a time.
 - **The other refusals:** that ages are too far apart, that older parts were found dead no more
-  often, that no schedule is worth searching for, that the best age is out of range, and a
+  often, that no schedule is worth searching for, that the best age is out of range, that a first
+  service is too late to be worth pricing, which reason a service is turned down with, and a
   forecast's last two reasons.
 - **The report's words and figures,** so also that both "if" lines are printed. The proofs stop at
   the results that it's written from.
