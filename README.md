@@ -157,7 +157,8 @@ With no fit, there's no such section. Otherwise the first of these that applies 
 
 ## How sure it is
 The proofs are about which records and which model go where, and about the decisions. None of them
-says that a calculated number is right.
+says that a calculated number is right. So "worked out from" below means only that the calculation
+is given those inputs.
 
 ### Proved
 - **Reading.** If a file is accepted, each of its rows has become one record, of the kind that its
@@ -176,31 +177,30 @@ says that a calculated number is right.
   fit check, the advice and the cost of running to failure are all worked out from that model, and
   from the costs that you gave.
 - **A schedule** is recommended only if the Weibull model is in use, its shape is above 1, a planned
-  replacement costs less than a breakdown, and the calculated saving is at least 0.1%. If the search
-  finds a schedule that saves that much, it's recommended, unless `--service-every` moves it. Its
-  figures are worked out from the very age that it names.
-- **With `--service-every`,** a schedule or an "if" is given only if one would be without it. Its
-  age is the service that was worked out from that one's age and your length. Once it's priced,
-  it's kept just if it still saves 0.1%. In whole numbers, that service is the last at or before the
-  age, or else the first. Turning decimals into whole numbers and back is only tested. Without the
-  option, no schedule is moved.
+  replacement costs less than a breakdown, and the calculated saving is at least 0.1%. Its figures
+  are worked out from the very age that it names. Without `--service-every`, if the search for the
+  best age finds one that saves that much, that age is recommended.
+- **With `--service-every`,** a schedule or an "if" is given only if there would be one without the
+  option, and only if it still saves 0.1% at its new age. The new age is worked out from the old one
+  and the time between services. That it falls on a service, and on the right one, is only tested.
 - **No advice.** If no part outlived a failure and a planned replacement costs less than a
   breakdown, neither a schedule nor running to failure is recommended. That's the only case in which
   the result is that the records can't measure how risk changes.
 - **The "if" figures** are given only when constant risk is used and the advice is to run to
-  failure, and then just when there's a Weibull fit that would have given a schedule. So that fit's
-  shape is above 1. They're for that very schedule, and always include its extra cost, which is
-  worked out from the same age, the constant-risk fit and your costs.
+  failure. They're then given just when a Weibull fit, with a shape above 1, would have given a
+  schedule. They're for that very schedule, and always include its extra cost, which is worked out
+  from the same age, the constant-risk fit and your costs.
 - **Each caution** is attached just when it's called for. The one about an untried age is attached
   just when no part of any kind, including a running one, is known to have reached that age.
 - **The parts in a forecast** are just the running ones. Each policy's totals are made from groups
   that hold each of those parts once, and no other. The counts of parts in service and due now are
   right.
-- **The forecast's policies** are worked out from the model in use, your period and your costs. It
-  has a schedule just when one was recommended, and for that very age. It's marked as resting on a
-  poor fit just when the fit check says so.
-- **No forecast.** There are no figures without a fit, or for a shape below 0.2 or above 50. The
-  first two reasons above are given just when they apply, in that order.
+- **A forecast** is worked out from the model in use, your period and your costs. It has a schedule
+  just when one was recommended, and for that very age. It's marked as resting on a poor fit just
+  when the fit check says so.
+- **No forecast.** There are no figures without a fit, or if the shape in use is below 0.2 or
+  above 50. With a fit, the first two of [the reasons for no forecast](#the-forecast) are given just
+  when they apply, in that order.
 - **The output.** A run that exits with 0, other than for help, has printed just the report that was
   written from that analysis of its input, and then any forecast's section. The period is given to
   neither the analysis nor that report.
@@ -219,6 +219,9 @@ float's range. If the check ever failed, the program would stop without a report
   cheapest, and how wide each found-dead window is taken to be. The fits and the observed curve are
   compared with published results and with plain formulas, the fit check with a plain version and
   with simulated fleets, the advice with a plain search, and the extra cost with a plain sum.
+- **That a replacement age falls on the right service.** One step is proved: the division that picks
+  the service. The code that gives it your numbers and turns its answer into an age isn't, even if
+  your numbers are whole.
 - **The forecast's figures,** so also that each group is weighted by its size, and that a period
   brings a forecast at all. They're compared with Poisson's formula, a published series, simulated
   periods, a finer calculation, and following and adding up the parts one at a time.
