@@ -57,3 +57,64 @@ The program does what README.md or NOTES.md says in each, but a planner could be
 
 The README's warning about a log that starts late is borne out. Keeping only the last quarter of one
 simulated log cut Spares from 126 to 94, where 102 were needed, and the fit check passed.
+
+## 2027-01-06, a second look
+**Two bugs found.** The first gives a wrong answer with no warning. The five gaps above still stand.
+
+### Bugs, worst first
+1. **The fit check passes a model that the oldest parts flatly contradict, when most parts are
+   young.** Here 100 parts failed early, 1,000 are running at 400, and all 15 that got any older
+   wore out between 1000 and 1028.
+
+       awk 'BEGIN { print "status,age"
+         for (i = 1; i <= 100; i++) print "failed," i * i / 25
+         for (i = 0; i < 1000; i++) print "running,400"
+         for (i = 0; i < 15; i++) print "failed," 1000 + 2 * i }' > young.csv
+       tmp/main young.csv --planned 1000 --emergency 10000 --period 700
+
+   **The right answer** is "Fit check: POOR", with its caution on the advice and on the forecast.
+   SPEC.md has the fit checked against the observed survival record, and this gap can't be luck. The
+   fitted model gives a part at 400 a 9% chance of failing by 1028, and 15 of 15 did, which is about
+   one chance in 1e16. README.md does describe a check by five bands, but it calls a pass weak only
+   with few failures or few inspections. These are 115 failures, all at exact ages.
+
+   **The program** prints these lines, and no caution anywhere:
+
+       Fit check: passed. The records differ from the model no more than luck would explain.
+       The widest gap is at age 1028: 0.0% observed, 82.1% fitted.
+
+       Recommendation: run to failure.
+
+   Its forecast is 121 spares, though the period takes all 1,000 parts past the longest life on
+   record. It prices running to failure at 0.5708 per unit of age. By the observed curve that's
+   10.69, and replacing at 990 costs 1.98.
+
+   **It isn't a rare arrangement.** In 1,000 simulated fleets, 980 parts were first used up to 400
+   ago and 20 were first used 1500 ago. Each life was the shorter of two Weibull lives: shape 0.7
+   with scale 5000, and shape 20 with scale 1000. The check passed 416 of the fleets, and 326 got
+   "run to failure" with no caution, where replacing at 800 really saves 61%.
+2. **A million evenly staggered windows take nearly three minutes.** README.md says "up to about 20"
+   seconds. This took 161, with nothing else running, and its observed curve was right:
+
+       awk 'BEGIN { print "status,age,last_ok"
+         for (i = 0; i < 1000000; i++) print "found_dead," 2 * i + 1000 "," 2 * i }' > even.csv
+       tmp/main even.csv
+
+   Real records are unlikely to be so regular, so this matters much less. A million windows placed
+   at random over the same ages took 5 seconds at a width of 500, and 7 at 2000.
+
+### What else was tried
+The first review asked how often the fit check fails a right model. This one asked how often it
+passes a wrong one, with 3,000 fleets that have both random failures and wear-out, and found bug 1.
+Nothing else turned up in these:
+
+- The time taken for 42 patterns of found-dead windows, at about 100,000 records: inspections at
+  fixed intervals, chains, very mixed widths, and windows among exact failures. The slowest was a
+  chain, at 16 seconds. Eleven other fleets of a million windows took 5 to 24.
+- The time taken for 600 runs with a period, of 30,000 records each, with shapes from 0.21 to 48 and
+  periods from 0.0001 to 19 median lives. Five of the slowest, at a million records, took under 5
+  seconds each.
+- The C library's process: killed during a run, paused for 35 seconds, and missing. The paused run
+  gave the same report. The others gave a message and no report, and exited with 101 and 2.
+- Starting the program through a link, from the PATH, with no environment, with standard input or
+  output closed, on a folder, and 40 times at once.
