@@ -49,17 +49,22 @@ pub fn weibull_life(edit rng: random.Rng, shape: F64, scale: F64) -> F64 {
   scale * (-(1.0 - rng.float()).ln()).pow(1.0 / shape)
 }
 
-// How a simulated part is watched: all the time, at every 20 units of age, or just once.
+// How a simulated part is watched: all the time, at regular inspections, or just once.
 pub type Watch = closely | at_inspections | once
 
-// Returns what would be recorded of a part that lasts for `life`, at a random age up to 150.
+// Returns what would be recorded of a part that lasts for `life`, at a random age up to 150. Any
+// inspections are at every 20 units of age.
 pub fn observe(edit rng: random.Rng, life: F64, watch: Watch) -> Record {
-  now = 150.0 * (1.0 - rng.float())
+  observe_at(150.0 * (1.0 - rng.float()), life, watch, 20.0)
+}
+
+// The same for a part that was first used `now` ago, with this long between any inspections.
+pub fn observe_at(now: F64, life: F64, watch: Watch, interval: F64) -> Record {
   match watch {
     :closely => if life <= now { :failed(FailureAge(life)) } else { :running(Age(now)) }
     :at_inspections => {
-      last_ok = (min(life, now) / 20.0).floor() * 20.0
-      found = last_ok + 20.0
+      last_ok = (min(life, now) / interval).floor() * interval
+      found = last_ok + interval
       if found <= now { :found_dead(Window { last_ok, found }) } else { :running(Age(last_ok)) }
     }
     :once => if life <= now {
