@@ -27,6 +27,7 @@
 12. With `--service-every`, every replacement age in my report falls on a service.
 13. The figures that I'm shown are for the age that I'm shown.
 14. Without `--service-every`, services play no part in my report.
+15. A right model is called POOR at most about one time in 20.
 
 ## Other rules
 - One bad row refuses the whole file.
@@ -58,6 +59,8 @@
   cautions say what's at stake. One has the age and the saving that its recommendation would have
   shown. The other has what replacing at that rounded age adds to the cost of running to failure,
   with both under constant risk. That may be over 100%. The advice is still "run to failure".
+- In the fit check's look at the oldest parts, a single failure is never too many, and a part found
+  dead is taken to have failed wherever in its window suits the model.
 - A poor fit doesn't withhold the advice.
 - A saving of less than 0.1% counts as a tie, and gets "run to failure".
 - The replacement age is rounded down to the fewest digits, three or more, that keep its cost within

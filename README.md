@@ -79,9 +79,17 @@ even when the fit check passes.
   scale is the age by which 63% have failed. The evidence is the likelihood-ratio statistic.
 - **Observed** survival uses no model. It's Turnbull's estimate, which is the Kaplan-Meier curve if
   no part was found dead. It's rough at ages that few parts have reached.
-- **The fit check** asks whether the model in use needs its risk adjusted in any of five bands of
-  age. It calls a right model poor at most about one time in 20, and often nearer one in 100. A pass
-  is weak evidence when failures are few, or when parts were inspected only once or at few ages.
+- **The fit check** takes 15 failures. It asks whether the model in use needs its risk adjusted in
+  any of five bands of age. It also asks whether the oldest 2, 4, 8 and so on of the parts, up to
+  half, failed far more or less often than the model says, once they were older than the rest. It
+  calls a right model poor at most about one time in 20, and often nearer one in 100.
+- **A pass can still miss a wrong model,** so look at the widest gap too. It's weak evidence when
+  failures are few, or when parts were inspected only once or at few ages. It can also miss:
+  - wear that starts at an age that no part has reached, or only a handful
+  - a mild change among the oldest parts, since it takes a gap there that luck would give about one
+    time in 10,000
+  - old parts that were all found dead, but never seen working beyond the young parts' ages
+  - a short burst of failures, at an age that many parts reached
 - **The recommendation** has the lowest long-run cost, if each replacement is as good as new. That
   may no longer be so once `--service-every` has moved it.
 - **There's no recommendation if no part outlived a failure** and a planned replacement is the

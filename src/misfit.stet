@@ -3,10 +3,12 @@
 // The ages are cut into bands, and each band's risk is scaled by the factor that suits the records
 // best. If the life is right, that freedom makes the records only a little likelier. Unlike a limit
 // on the gap between two curves, this allows for how little a running or found-dead part tells.
+// Even the last band may be mostly young parts, so oldest.stet looks at the old ones alone.
 //
 // Everything here is measured in the fitted life's hazard, and not in age.
 import math
 import ./libm { failure_chances }
+import ./oldest
 import ./records { Fleet }
 import ./roots
 import ./weibull { Life }
@@ -175,7 +177,15 @@ pub fn judge(fleet: Fleet, life: Life) -> Verdict {
   claim before Bands.trial(bands, _) { bands.stand_for(fleet, life) }
   claim before Bands.improve(bands, _) { bands.stand_for(fleet, life) }
 
+  // A life passes only if this fleet's oldest parts don't contradict it.
+  claim if result == :consistent {
+    any oldest.contradict(given_fleet, given_life) returned false {
+      identical(given_fleet, fleet) and identical(given_life, life)
+    }
+  }
+
   if fleet.failure_count() < failures_needed { return :too_few_failures }
+  if oldest.contradict(fleet, life) { return :poor }
 
   bands = Bands.of(fleet, life)
   as_fitted = bands.trial([1.0; band_count])

@@ -123,8 +123,8 @@ test "any ages at all get a verdict" (records: List<Record>, extra: Window) {
   expect judge(fleet, fits.chosen().1.life) != :too_few_failures
 }
 
-// The rest is a plain version of the check. It takes the records as they're given, and tries each
-// band's factor in turn.
+// The rest is a plain version of the check by bands. It takes the records as they're given, and
+// tries each band's factor in turn.
 
 // Returns the x from `low` to `high` at which `is_past` becomes true.
 fn bisect(low: F64, high: F64, is_past: fn(F64) -> Bool) -> F64 {
