@@ -401,6 +401,7 @@ test "an age that's only an if isn't forecast, and nor is a removed part" with s
     Parts in service: 3
     Policy          Breakdowns  Planned  Spares   Cost
     Run to failure         1.4      0.0       4  10500
+    If the Weibull fit is right, Breakdowns would be 2.4 and Spares 4.
 
     """
 
@@ -762,4 +763,38 @@ test "a model that the oldest parts contradict is poor, though most parts are yo
     expect run_command("--planned 1000 --emergency 10000 --period 700", input: input)
       == CommandResult { stdout: report }
   })
+}
+
+fn hinting_at_wear() -> Text {
+  "status,age\nfailed,300\nfailed,400\nfailed,450\n" + "running,500\n".repeat(47)
+}
+
+test "a hint of wear ends the forecast with the Weibull fit's figures" with scenarios {
+  ending = """
+    For a recommendation, give --planned and --emergency.
+
+    Forecast for a period of 500
+    Parts in service: 47
+    Policy          Breakdowns  Planned  Spares
+    Run to failure         2.9      0.0       6
+    If the Weibull fit is right, Breakdowns would be 24.2 and Spares 30.
+
+    """
+
+  expect_ending(hinting_at_wear(), "--period 500", ending)
+}
+
+test "a hint of wear is a caution if the period is too long for the Weibull fit" with scenarios {
+  ending = """
+    For a recommendation, give --planned and --emergency.
+
+    Forecast for a period of 19500
+    Parts in service: 47
+    Policy          Breakdowns  Planned  Spares
+    Run to failure       111.5      0.0     129
+    Caution: wear isn't ruled out, so Spares may be too low.
+
+    """
+
+  expect_ending(hinting_at_wear(), "--period 19500", ending)
 }
