@@ -355,6 +355,35 @@ test "any records and period give a forecast with no NaN, infinity or negative f
   expect not text.contains("nan") and not text.contains("inf") and not text.contains(" -")
 }
 
+// The same analysis, but with overwhelming evidence for its Weibull fit.
+fn with_weibull_in_use(take analyzed: Analysis) -> Analysis {
+  if edit analyzed.outcome is :fitted(findings) { findings.fits.constant.log_likelihood -= 100.0 }
+  analyzed
+}
+
+test "a forecast that passes over a rising Weibull fit ends with what that fit would forecast" (
+  smalls: List<Small>,
+  has_costs: Bool,
+) {
+  records = small_records(smalls) + failed([4.0, 9.0]) + running([3.0])
+  analyzed = analysis.analyze(records, none)
+  :fitted(weibull) = fitting.fit(analyzed.fleet).weibull else panic("one part outlived another")
+  is_passed_over = weibull.life.shape > 1.0 and render(analyzed).contains("constant risk is used")
+  for period in [2.0, 20.1 * min(weibull.life.median(), 1e9)] {
+    text = forecast_on(records, period, if has_costs { usual_costs } else { none })
+    if not is_passed_over or text.contains("No forecast") {
+      expect not text.contains("Weibull") and not text.contains("wear")
+    } else if forecast.of(with_weibull_in_use(analyzed), none, period) is some(:given(worn)) {
+      [_, breakdowns, _, spares] = policy_row("", worn.run_to_failure) else panic("it has no cost")
+      expect text.ends_with(
+        "\nIf the Weibull fit is right, Breakdowns would be {breakdowns} and Spares {spares}.\n"
+      )
+    } else {
+      expect text.ends_with("\nCaution: wear isn't ruled out, so Spares may be too low.\n")
+    }
+  }
+}
+
 test "the report says why no service is recommended" {
   records = failed([90.0, 100.0, 110.0])
   costs = Costs { planned: 3.0, emergency: 5.0 }
