@@ -85,3 +85,5 @@
 - The limit on the period uses the unrounded median life.
 - The counts of parts in service and due now have commas, as in the first line. The table has none.
 - The forecast's caution about a poor fit is given even without costs, but not after "No forecast".
+- The forecast's last line about wear doesn't depend on the costs, and is given even if the Weibull
+  fit's figures are lower than the table's.

@@ -152,6 +152,13 @@ part that breaks down or is replaced gives way at once to a new one, which may n
   **It takes the fit as exact.** A fit from few failures may be well off, and so may that chance.
 - **The second row** appears only if a schedule is recommended. Parts at or past its age are due
   now, and are replaced at the start as planned work. A replacement at the period's very end counts.
+- **If the records only hint at wear,** Spares may be far too low. So when constant risk is used and
+  the Weibull fit's shape is above 1, the forecast ends with that fit's figures for running to
+  failure, or with the caution if that fit is beyond the limits below on shape or period.
+
+      If the Weibull fit is right, Breakdowns would be 24.2 and Spares 30.
+      Caution: wear isn't ruled out, so Spares may be too low.
+
 - Each figure may be off by 0.1% before it's rounded, and the 95% by 0.1 of a point. Nothing is
   random, so the same input always gives the same report.
 

@@ -2,7 +2,8 @@
 import ./analysis { Analysis, Findings }
 import ./demand { Demand }
 import ./figures
-import ./records { Fleet, Record }
+import ./fitting { Fits }
+import ./records { Age, Fleet, Record }
 import ./renewal
 import ./replacement { Costs }
 import ./weibull { Life }
@@ -22,12 +23,16 @@ pub data Estimate { demand: Demand, cost: F64? }
 
 pub data Scheduled { age: F64, due_now: Int, estimate: Estimate }
 
+// What running to failure would bring under a rising Weibull fit that isn't the model in use.
+pub type IfWearing = needs(Demand) | beyond_limits
+
 pub data Figures {
   period: Period,
   in_service: Size,
   run_to_failure: Estimate,
   scheduled: Scheduled?,
   is_poor_fit: Bool,
+  if_wearing: IfWearing?,
 }
 
 pub type Forecast = given(Figures) | refused(NoForecast)
@@ -67,10 +72,9 @@ spec fn recommended_age(findings: Findings) -> F64? {
 }
 
 fn work_out(fleet: Fleet, findings: Findings, costs: Costs?, period: Period) -> Figures {
-  // Both policies are worked out for the model in use, and for just the parts that are running.
-  claim before demand.of(life, _, length, ages) {
-    identical(life, findings.fits.life_in_use())
-      and length == period
+  // All figures are worked out for this period, and for just the parts that are running.
+  claim before demand.of(_, _, length, ages) {
+    length == period
       and identical(ages, fleet.records().filter_map(record => record.age_in_service()))
   }
 
@@ -80,16 +84,19 @@ fn work_out(fleet: Fleet, findings: Findings, costs: Costs?, period: Period) -> 
     result.in_service == fleet.records().count(record => record is :running(_))
       and result.period == period
       and result.is_poor_fit == (findings.verdict == :poor)
-      and any demand.of(_, replace_at, _, _) returned found {
-        replace_at is none and identical(found, result.run_to_failure.demand)
+      and any demand.of(life, replace_at, _, _) returned found {
+        identical(life, findings.fits.life_in_use())
+          and replace_at is none
+          and identical(found, result.run_to_failure.demand)
       }
   }
 
   // A schedule is shown just if it was recommended, and its figures are for that very age.
   claim if succeeds { identical(result.scheduled?.age, recommended_age(findings)) }
   claim if succeeds and result.scheduled is some(scheduled) {
-    any demand.of(_, replace_at, _, _) returned found {
-      identical(replace_at, recommended_age(findings))
+    any demand.of(life, replace_at, _, _) returned found {
+      identical(life, findings.fits.life_in_use())
+        and identical(replace_at, recommended_age(findings))
         and identical(found, scheduled.estimate.demand)
     }
   }
@@ -97,6 +104,22 @@ fn work_out(fleet: Fleet, findings: Findings, costs: Costs?, period: Period) -> 
   claim if succeeds and result.scheduled is some(scheduled) {
     scheduled.due_now
       == fleet.records().count(record => record is :running(age) and age >= scheduled.age)
+  }
+
+  // No forecast is silent about a rising fit that it passed over, and no other speaks of one.
+  claim if succeeds {
+    (result.if_wearing is not none)
+      == (not findings.fits.shows_change()
+        and findings.fits.weibull is :fitted(weibull)
+        and weibull.life.shape > 1.0)
+  }
+
+  claim if succeeds and result.if_wearing is some(:needs(needed)) {
+    findings.fits.weibull is :fitted(weibull)
+      and weibull.life.shape <= 50.0
+      and any demand.of(life, replace_at, _, _) returned found {
+        identical(life, weibull.life) and replace_at is none and identical(found, needed)
+      }
   }
 
   // The first two reasons are given just when they apply, in this order.
@@ -135,7 +158,17 @@ fn work_out(fleet: Fleet, findings: Findings, costs: Costs?, period: Period) -> 
   }
 
   is_poor_fit = findings.verdict is :poor
-  Figures { period, in_service: ages.size, run_to_failure, scheduled, is_poor_fit }
+  if_wearing = demand_if_wearing(findings.fits, period, ages)
+  Figures { period, in_service: ages.size, run_to_failure, scheduled, is_poor_fit, if_wearing }
+}
+
+fn demand_if_wearing(fits: Fits, period: Period, ages: [Age]) -> IfWearing? {
+  :fitted(weibull) = fits.weibull else return none
+  life = weibull.life
+  is_passed_over = fits.chosen().0 is :constant and life.shape > 1.0
+  if not is_passed_over { return none }
+  if life.shape > max_shape or is_too_long(period, life, none) { return :beyond_limits }
+  :needs(demand.of(life, none, period, ages))
 }
 
 proof fn counts_agree(records: [Record], limit: F64) {

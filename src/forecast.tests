@@ -82,6 +82,15 @@ test "shapes from 0.2 to 50 get a forecast" {
   expect if is_given { found is some(:given(_)) } else { found == :refused(:too_extreme) }
 }
 
+test "a Weibull fit that's passed over gets figures if its shape is above 1, and up to 50" {
+  shape = each(0.9, 1.0, 1.0001, 50.0, 50.001)
+  constant = Fit { life: life_of(1.0, 100.0), log_likelihood: -10.0 }
+  fits = Fits { constant, weibull: :fitted(Fit { ..constant, life: life_of(shape, 100.0) }) }
+  found = demand_if_wearing(fits, 20.0, [90.0])
+  expect (found is none) == (shape <= 1.0)
+  expect (found is some(:beyond_limits)) == (shape > 50.0)
+}
+
 test "a period may be 20 median lives, or 20 replacement ages as they're written" {
   life = life_of(1.0, 100.0)
   expect not is_too_long(1386.29, life, none) and is_too_long(1386.3, life, none)

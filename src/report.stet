@@ -4,7 +4,7 @@ import ./analysis { Analysis, Conclusion, Decision, Findings }
 import ./cautions { Caution }
 import ./figures { estimate, percent }
 import ./fitting { Fits, Model, NoFit }
-import ./forecast { Estimate, Figures, Forecast, NoForecast }
+import ./forecast { Estimate, Figures, Forecast, IfWearing, NoForecast }
 import ./likelihood { Fit }
 import ./misfit
 import ./observed { Point }
@@ -226,8 +226,21 @@ fn forecast_text(shown: Figures) -> Text {
   }
 
   if shown.is_poor_fit { text.add("Caution: {doubt(:poor_fit)}.\n") }
+  if shown.if_wearing is some(wearing) { text.add(wear_line(wearing)) }
   text
 }
+
+fn wear_line(wearing: IfWearing) -> Text {
+  match wearing {
+    :needs(demand) => {
+      needs = "Breakdowns would be {tenths(demand.breakdowns)} and Spares {demand.spares}"
+      "If the Weibull fit is right, {needs}.\n"
+    }
+    :beyond_limits => "Caution: wear isn't ruled out, so Spares may be too low.\n"
+  }
+}
+
+fn tenths(count: F64) -> Text { count.round_to(1).to_fixed(1) }
 
 fn forecast_table(shown: Figures) -> Text {
   var header: List<Text> = ["Policy", "Breakdowns", "Planned", "Spares"]
@@ -245,8 +258,8 @@ fn policy_row(policy: Str, expected: Estimate) -> List<Text> {
   demand = expected.demand
   var row: List<Text> = [
     policy,
-    demand.breakdowns.round_to(1).to_fixed(1),
-    demand.planned.round_to(1).to_fixed(1),
+    tenths(demand.breakdowns),
+    tenths(demand.planned),
     "{demand.spares}",
   ]
 

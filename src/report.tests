@@ -313,6 +313,7 @@ test "the schedule is said to cost more only if its printed cost is higher" {
     run_to_failure: Estimate { demand, cost: 13_200.0 },
     scheduled: Scheduled { age: 41.1, due_now: 1500, estimate: Estimate { demand, cost } },
     is_poor_fit: true,
+    if_wearing: none,
   })
 
   line: Str = if is_higher {
@@ -333,12 +334,16 @@ test "the schedule is said to cost more only if its printed cost is higher" {
     """
 }
 
-test "a forecast from a poor fit ends with a caution, with or without costs" {
+test "a forecast from a poor fit has a caution before any line on wear, with or without costs" {
   records = failed(List.filled(15, 5.0) + List.filled(15, 50.0)) + running([20.0])
   costs = each(none, usual_costs)
   expect report_on(records).contains("Fit check: POOR.")
-  expect forecast_on(records, 10.0, costs)
-    .ends_with("\nCaution: this rests on a model that fits the records poorly.\n")
+  expect forecast_on(records, 10.0, costs).ends_with("""
+
+    Caution: this rests on a model that fits the records poorly.
+    If the Weibull fit is right, Breakdowns would be 0.4 and Spares 1.
+
+    """)
 
   expect forecast_on(records, 1e6, costs) == "\nNo forecast: try a shorter period.\n"
 }
