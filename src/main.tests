@@ -604,7 +604,8 @@ test "the age falls back to the last service, and the figures follow it" with sc
 
     """
 
-  expect_ending(pumps, "--planned 1200 --emergency 7500 --service-every 500", ending)
+  // With 175, the service at 3675 saves more, but not by 0.1 of a point.
+  expect_ending(pumps, "--planned 1200 --emergency 7500 --service-every {each(500, 175)}", ending)
 }
 
 test "an age that's on a service stays" with scenarios {
@@ -633,16 +634,16 @@ test "the first service may be later than the best age, and than any part has re
 
 test "the forecast is for the service's age" with scenarios {
   ending = """
-    Recommendation: replace at age 3000.
-    That costs 0.1814 per unit of age, against 0.3477 for running to failure.
-    It saves 47.8%, and 6.4% of parts will still fail first.
+    Recommendation: replace at age 4000.
+    That costs 0.1779 per unit of age, against 0.3477 for running to failure.
+    It saves 48.8%, and 13.6% of parts will still fail first.
 
     Forecast for a period of 3000
     Parts in service: 20
     Policy           Breakdowns  Planned  Spares   Cost
     Run to failure         10.2      0.0      14  25500
-    Replace at 3000         1.3     33.9      36  16800
-    Parts due now: 15
+    Replace at 4000         1.6     19.4      23  11700
+    Parts due now: 13
 
     """
 
@@ -667,8 +668,8 @@ test "an age that's only an if falls on a service too" with scenarios {
     The model's risk doesn't rise with age, so a new part is no safer.
     Running to failure costs 0.5844 per unit of age.
     Caution: wear isn't ruled out, so run this again as more records come in.
-    If the Weibull fit is right, replacing at age 3000 would save 44.6%.
-    If risk is constant, doing so would cost 60.8% more.
+    If the Weibull fit is right, replacing at age 4000 would save 47.1%.
+    If risk is constant, doing so would cost 43.7% more.
 
     """
 
@@ -797,4 +798,17 @@ test "a hint of wear is a caution if the period is too long for the Weibull fit"
     """
 
   expect_ending(hinting_at_wear(), "--period 19500", ending)
+}
+
+const five_failures = "status,age\nfailed,900\nfailed,950\nfailed,1000\nfailed,1050\nfailed,1100\n"
+
+test "the next service is used if the last one is too early to save" with scenarios {
+  ending = """
+    Recommendation: replace at age 900.
+    That costs 0.6171 per unit of age, against 1 for running to failure.
+    It saves 38.3%, and 10.4% of parts will still fail first.
+
+    """
+
+  expect_ending(five_failures, "--planned 500 --emergency 1000 --service-every 450", ending)
 }
