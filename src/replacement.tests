@@ -1,3 +1,4 @@
+import random
 import ./samples { life_of }
 
 const usual_costs = Costs { planned: 1.0, emergency: 5.0 }
@@ -184,23 +185,51 @@ test "the units of age and of cost don't change the extra cost" {
   expect extra_cost(life_of(1.0, age_unit), costs, 2.0.ln() * age_unit).is_near(0.4, 1e-12)
 }
 
-test "at a service, a schedule has that age's plain figures, and is kept just if it still saves" {
+fn plain_rate(shape: F64, costs: Costs, age: F64) -> F64 {
+  plain_rates(shape, costs, age).last() else panic("there are rates")
+}
+
+test "a schedule is at the better of the two nearest services, and has that age's plain figures" {
   shape = each(1.3, 2.0, 3.5, 10.0)
   costs = Costs { planned: each(1.0, 10.0, 30.0), emergency: 100.0 }
   life = life_of(shape, 100.0)
+  waiting = run_to_failure_rate(life, costs)
   :replace(best) = advise(life, costs) else panic("a schedule would save")
   for interval in [1.0, 7.0, 25.0, 40.0, 90.0, 115.0, 130.0, 300.0] {
-    age = interval * max((best.age / interval).floor(), 1.0)
-    rate = plain_rates(shape, costs, age).last() else panic("there are rates")
-    relative_cost = rate / run_to_failure_rate(life, costs)
+    remaining = [(best.age / interval).floor(), (best.age / interval).ceil()]
+      .filter(count => count > 0.0)
+      .map(count => (count * interval, plain_rate(shape, costs, count * interval)))
+      .filter(((_, rate)) => rate / waiting <= 0.999)
+
     advice = advise(life, costs, interval)
-    expect (advice is :run_to_failure(_)) == (relative_cost > 0.999)
-    if advice is :run_to_failure(_) { continue }
+    expect (advice is :run_to_failure(_)) == remaining.is_empty()
+    if remaining.is_empty() { continue }
+    is_later = remaining is [earlier, later] and (earlier.1 - later.1) / waiting >= 0.001
+    (age, rate) = remaining[if is_later { 1 } else { 0 }]
     expect advice is :replace(schedule)
       and schedule.age == age
       and (schedule.cost_rate / rate).is_near(1.0, 1e-6)
-      and schedule.relative_cost.is_near(relative_cost, 1e-6)
+      and schedule.relative_cost.is_near(rate / waiting, 1e-6)
       and schedule.failure_share.is_near(1.0 - (-(age / 100.0).pow(shape)).exp(), 1e-12)
+  }
+}
+
+test "no service at all saves over 0.1 of a point more than the advice does" {
+  var rng = random.new(1)
+  for _ in 0..300 {
+    shape = 20.0.pow(rng.float())
+    costs = Costs { planned: 1.0 + 80.0 * rng.float(), emergency: 100.0 }
+    life = life_of(shape, 100.0)
+
+    // There's a rate for each tenth of a unit of age.
+    rates = plain_rates(shape, costs, 400.0)
+    tenths = 1 + rng.below(1500)
+    advice = advise(life, costs, F64(tenths) / 10.0)
+    advised = if advice is :replace(schedule) { schedule.relative_cost } else { 1.0 }
+    waiting = run_to_failure_rate(life, costs)
+    for service in tenths..=rates.size by tenths {
+      expect advised - rates[service - 1] / waiting < 0.001001
+    }
   }
 }
 
