@@ -1,11 +1,7 @@
 # Notes
 
 ## Open questions about the spec
-- The last service before the best age can be so early that replacing there costs more than waiting
-  for breakdowns. The ticket would recommend it, but rule 5 forbids that, so for now the advice is
-  "run to failure". Should the next service be recommended instead, where it would save? With
-  examples/pumps.csv, `--planned 5000 --emergency 7500` gives age 8990. With `--service-every 4500`,
-  the first service would cost more than waiting, and the second is nearly as good as 8990.
+None.
 
 ## Rules that must always hold
 1. A part that's still running, or was removed while it worked, is never counted as a failure.
@@ -28,6 +24,7 @@
 13. The figures that I'm shown are for the age that I'm shown.
 14. Without `--service-every`, services play no part in my report.
 15. A right model is called POOR at most about one time in 20.
+16. I'm never denied a schedule because of my services when either neighboring service saves 0.1%.
 
 ## Other rules
 - One bad row refuses the whole file.
@@ -67,9 +64,10 @@
   0.01% of the best. `--service-every` starts from that age, and the service's age isn't shortened.
 - A schedule that's moved to a service still has to save 0.1%, or there's no schedule and no "if".
   If even the first service is too late, the reason is the usual "No schedule would save enough to
-  matter". If the service is too early, the report says that, since a later one might save.
+  matter". If the service is too early, the report says that.
 - The time between services is read to a float's 15 or more digits. Its multiples are exact, and
-  one with more digits than a float holds is priced and shown as the nearest float.
+  one with more digits than a float holds is priced and shown as the nearest float. One that's
+  beyond a float's range isn't tried.
 - The advice has a caution if the fit is poor, if no part has been seen working at the recommended
   age, or if constant risk was used although the records hint at wear.
 - A failed or running part has been seen working at its `age`, and one found dead at its `last_ok`.

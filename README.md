@@ -117,13 +117,14 @@ That ends the report with:
     That costs 0.5299 per unit of age, against 1.043 for running to failure.
     It saves 49.2%, and 9.6% of parts will still fail first.
 
-- **The age** is the last service at or before the age that you'd get without the option, or the
-  first service if there's none. So 3620 becomes 3500 with 500, stays 3620 with 1810, and becomes
-  5000 with 5000. The service after that one isn't tried, though it may be cheaper.
+- **The age** is one of two services: the last at or before the age that you'd get without the
+  option, if any, and the first at or after it. One that saves under 0.1% is dropped. If both
+  remain, the earlier is used, unless the later saves at least 0.1 of a point more, before rounding.
+  So 3620 becomes 3500 with 500, stays 3620 with 1810, and becomes 4000 with 1000.
 - Decimals count as written, to 15 digits or more, so the third service at 1.2 is at 3.6.
 - The cost, the saving, the share that fail first, the cautions and the forecast are all for the new
   age. The two "If" lines follow the same rule.
-- **If that service would cost more than waiting, or save under 0.1%,** no age is named, even as an
+- **If neither service remains,** no age is named, even as an
   "if", and the advice is to run to failure.
 - Breakdowns are still mended at once, and parts that are due now are still replaced at the
   forecast's start.

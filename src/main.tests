@@ -694,12 +694,13 @@ test "the third service at 1.2 is at 3.6" with scenarios {
   expect_ending(input, "--planned 1200 --emergency 7500 --service-every 1.2", ending)
 }
 
-test "the forecast has no schedule if the service is too early to save" with scenarios {
+test "the forecast has no schedule if no service saves" with scenarios {
   with_tool(() => {
     write_file("pumps.csv", pumps)
     command = "pumps.csv --planned 5000 --emergency 7500 --period 3000"
     expect run_command(command).stdout.contains("Replace at 8990")
-    text = run_command("{command} --service-every 4500").stdout
+    expect run_command("{command} --service-every 4500").stdout.contains("Replace at 9000")
+    text = run_command("{command} --service-every 18000").stdout
     expect text.contains("Recommendation: run to failure.") and text.contains("Parts in service")
     expect not text.lower_ascii().contains("replac")
   })
@@ -709,8 +710,8 @@ test "the limit on the period goes by the service's age" with scenarios {
   with_tool(() => {
     write_file("pumps.csv", pumps)
     command = "pumps.csv --planned 1200 --emergency 7500 --service-every 2000"
-    expect run_command("{command} --period 40000").stdout.contains("Replace at 2000")
-    expect run_command("{command} --period 40001").stdout.ends_with("try a shorter period.\n")
+    expect run_command("{command} --period 80000").stdout.contains("Replace at 4000")
+    expect run_command("{command} --period 80001").stdout.ends_with("try a shorter period.\n")
   })
 }
 

@@ -235,11 +235,14 @@ test "no service at all saves over 0.1 of a point more than the advice does" {
 
 test "a service that costs more than waiting isn't advised, even as an if" {
   life = life_of(10.0, 100.0)
-  costs = Costs { planned: 60.0, emergency: 100.0 }
-  rate = plain_rates(10.0, costs, 45.0).last() else panic("there are rates")
+  costs = Costs { planned: 80.0, emergency: 100.0 }
+  rate = plain_rate(10.0, costs, 62.0)
   expect advise(life, costs) is :replace(_) and rate > 1.2 * run_to_failure_rate(life, costs)
-  expect advise(life, costs, 45.0) == :run_to_failure(:service_too_early)
-  expect stakes(life, life_of(1.0, 100.0), costs, 45.0) is none
+
+  // Hardly any part reaches the second service.
+  expect advise(life, costs, 62.0) == :run_to_failure(:service_too_early)
+  expect stakes(life, life_of(1.0, 100.0), costs, 62.0) is none
+  expect advise(life, costs, 48.0) is :replace(schedule) and schedule.age == 96.0
 }
 
 test "a first service that hardly any part reaches isn't advised" {

@@ -393,7 +393,7 @@ test "the report says why no service is recommended" {
   records = failed([90.0, 100.0, 110.0])
   costs = Costs { planned: 3.0, emergency: 5.0 }
   (interval, reason) = each(
-    (50.0, "The last service before the best age is too early to be worth using."),
+    (59.5, "The last service before the best age is too early to be worth using."),
     (200.0, "No schedule would save enough to matter."),
   )
 
@@ -404,7 +404,8 @@ test "the report says why no service is recommended" {
 
 test "an earlier service may be an age that parts have reached, and need no caution" {
   young = failed([60.0, 70.0, 80.0, 90.0, 95.0]) + running(List.filled(500, 100.0))
-  text = render(analysis.analyze(young, usual_costs, 100.0))
-  expect report_on(young).contains("Caution: no part has been seen working at that age.")
+  costs = Costs { planned: 1.0, emergency: 20.0 }
+  text = render(analysis.analyze(young, costs, 100.0))
+  expect report_on(young, costs).contains("Caution: no part has been seen working at that age.")
   expect text.contains("replace at age 100.\n") and not text.contains("Caution")
 }

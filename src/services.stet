@@ -6,32 +6,41 @@ import big { Integer }
 
 pub type Interval = F64 where 0.0 < it <= F64.max_value(), "has to be a number above 0"
 
-// Returns the age of the last service at or before this age, or of the first if there's none.
-pub fn age_for(age: F64, interval: Interval) -> F64 {
+// The ages of the last service at or before some age, and of the first at or after it.
+pub data Neighbors {
+  earlier: F64?,  // none before the first service
+  later: F64?,    // none if it's too large for a float
+}
+
+pub fn around(age: F64, interval: Interval) -> Neighbors {
   (age_digits, age_place) = age.decimal_digits() else panic("the age is finite")
   (step_digits, step_place) = interval.decimal_digits() else panic("the interval is finite")
   place = min(age_place, step_place)
-  service = whole_age_for(
+  (earlier, later) = multiples_around(
     with_zeros(age_digits, age_place - place),
     with_zeros(step_digits, step_place - place),
   )
 
-  "{service}e{place}".to_float() else panic("it's at most the age or the interval")
+  Neighbors {
+    earlier: if earlier.is_zero() { none } else { "{earlier}e{place}".to_float() },
+    later: "{later}e{place}".to_float(),
+  }
 }
 
 fn with_zeros(digits: Int, zero_count: Size) -> Integer {
   Integer.from_int(10).pow(zero_count).mul_int(digits)
 }
 
-fn whole_age_for(age: Integer, interval: Integer) -> Integer {
-  // It's a service, the next one is past the age, and only the first may be past it too.
+fn multiples_around(age: Integer, interval: Integer) -> (Integer, Integer) {
+  // Each is the nearest multiple on its side of the age, and may be the age itself.
   claim if interval.value() > 0 {
-    result.value() > 0
-      and result.value() % interval.value() == 0
-      and result.value() + interval.value() > age.value()
-      and (result.value() <= age.value() or result.value() == interval.value())
+    result.0.value() % interval.value() == 0
+      and result.1.value() % interval.value() == 0
+      and 0 <= age.value() - result.0.value() < interval.value()
+      and 0 <= result.1.value() - age.value() < interval.value()
   }
 
   passed = age.div_rem_floor(interval) else panic("the interval is above 0")
-  if passed.quotient.sign() > 0 { passed.quotient.mul(interval) } else { interval }
+  earlier = passed.quotient.mul(interval)
+  (earlier, if passed.remainder.is_zero() { earlier } else { earlier.add(interval) })
 }
