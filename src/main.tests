@@ -813,3 +813,13 @@ test "the next service is used if the last one is too early to save" with scenar
 
   expect_ending(five_failures, "--planned 500 --emergency 1000 --service-every 450", ending)
 }
+
+test "ditto marks that hide a record refuse the file" with scenarios {
+  input = "status,age,note\nfailed,100,seal\nfailed,200,\"\nfailed,300,\"\nrunning,400,\n"
+  with_tool(() => {
+    expect run_command("", input: input) == CommandResult {
+      exit_code: 1,
+      stderr: "lifetime: line 3: a quoted cell seems to hide a record\n",
+    }
+  })
+}
