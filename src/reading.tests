@@ -168,3 +168,30 @@ test "the header is the first row with anything in it" {
 test "a row of other white space is skipped if it has as many cells as the header" {
   expect parse_records("{header}\u{a0},,\u{3000}\nfailed,5,\n") == [:failed(5.0)]
 }
+
+test "wherever two ditto marks are, every record is counted or the file is refused" {
+  var rows: List<List<Text>> = [
+    ["status", "age", "last_ok"],
+    ["failed", "1", ""],
+    [" Running ", "2", ""],
+    ["REMOVED\t", "3", ""],
+    ["found_dead", "4", "0"],
+    ["failed", "5", ""],
+  ]
+
+  (status_column, note_column) = (each(0..3), each(0..4))
+  for edit row in rows {
+    row.swap(0, status_column)
+    row.insert(note_column, "note")
+  }
+
+  line_end = each("\n", "\r\n")
+  for second in 0..4 * rows.size {
+    for first in 0..second {
+      var marked = copy rows
+      for cell in [first, second] { marked[cell / 4][cell % 4] = "\"" }
+      records = parse_records(marked.map(row => row.join(",")).join(line_end)) catch _ { continue }
+      expect records.size == rows.size - 1
+    }
+  }
+}
