@@ -25,6 +25,7 @@ None.
 14. Without `--service-every`, services play no part in my report.
 15. A right model is called POOR at most about one time in 20.
 16. I'm never denied a schedule because of my services when either neighboring service saves 0.1%.
+17. A pair of ditto marks never silently loses one of my records.
 
 ## Other rules
 - One bad row refuses the whole file.
@@ -35,6 +36,8 @@ None.
   and has as many cells.
 - The file has to be strict CSV with commas, even in the other columns. So a note such as `6" pump`
   has to be quoted.
+- A cell that seems to hide a record is reported ahead of its row's other bad cells, or their
+  number. A lone CR in it counts as a line break, and a tab as a space.
 - `status`, `age` and `last_ok` may each name only one column. Other names may repeat.
 - Equal rows are separate parts, even if they have the same name in another column.
 - Column names and statuses ignore case, and spaces around a cell are ignored.

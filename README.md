@@ -67,6 +67,11 @@ and so are rows that have only spaces, tabs and commas.
 
 If a failure's age is only roughly known, such as to the year, enter it as `found_dead`.
 
+**Don't use `"` as a ditto mark.** Two of them quote all that's between, records included. So a file
+is refused if any cell has both a line break and a comma and, cut at those, has a piece that's just
+a status. This may refuse an innocent note of several lines, such as one with the line `removed,
+scrapped`. Reword that note, or put it on one line.
+
 **If you entered parts that were taken out as `running`, re-enter them as `removed`.** Otherwise the
 forecast takes them to be still in service.
 

@@ -2,6 +2,8 @@
 import csv
 import ./records { Age, FailureAge, Record, Window }
 
+const cell_ends = ascii_set(",\r\n")
+
 pub table Problem    | message: LogLine {
   missing_column     | "the first row has to name the columns status and age"
   bad_status         | "status has to be failed, running, removed or found_dead"
@@ -10,9 +12,12 @@ pub table Problem    | message: LogLine {
   bad_last_ok        | "found_dead needs last_ok: the age when it was last seen working, or 0"
   last_ok_too_late   | "last_ok has to be below age (if the exact age is known, use failed)"
   unexpected_last_ok | "last_ok is only for found_dead, so leave it empty"
+  hidden_record      | "a quoted cell seems to hide a record"
 }
 
 pub data BadRow { line: Int, problem: Problem }
+
+fn is_status(word: Str) -> Bool { word is "failed" | "running" | "removed" | "found_dead" }
 
 fn parse_age(cell: Str) -> Age? { Age.of(try cell.to_float()) }
 
@@ -39,7 +44,7 @@ fn parse_record(status: Str, age_cell: Str, last_ok_cell: Str) -> Record {
   claim if succeeds { (result is :removed(_)) == (status == "removed") }
   claim if succeeds { is_written(result, status, age_cell, last_ok_cell) }
 
-  if status is not "failed" | "running" | "removed" | "found_dead" { fail Problem.bad_status }
+  if not is_status(status) { fail Problem.bad_status }
   age = parse_age(age_cell) else fail Problem.bad_age
   if status != "found_dead" and not last_ok_cell.is_empty() { fail Problem.unexpected_last_ok }
   if status == "running" { return :running(age) }
@@ -88,6 +93,23 @@ proof fn spaces_are_blank(bytes: [u8]) {
   if not bytes.is_empty() { spaces_are_blank(bytes[1..]) }
 }
 
+// To CSV, two ditto marks are the quotes around one cell, which takes in all that's between them.
+fn hides_record(cell: Str) -> Bool {
+  cell.has(',')
+    and (cell.has('\n') or cell.has('\r'))
+    and cell.split_in(cell_ends).any(piece => is_status(piece.trim().lower_ascii()))
+}
+
+// Returns false if no row is left.
+fn next_row(edit reader: csv.Reader) -> Bool {
+  if not reader.next() { return false }
+  if reader.row.any(cell => hides_record(cell)) {
+    fail BadRow { line: reader.line, problem: :hidden_record }
+  }
+
+  true
+}
+
 // Returns none if the next row is one to skip.
 fn read_header(edit reader: csv.Reader) -> Columns? {
   // It takes exactly one row, and skips it just if it's only spaces and tabs.
@@ -104,7 +126,7 @@ fn read_header(edit reader: csv.Reader) -> Columns? {
     }
   }
 
-  has_row = reader.next()
+  has_row = next_row(edit reader)
   line = reader.line
   missing = BadRow { line, problem: :missing_column }
   if not has_row { fail missing }
@@ -145,7 +167,7 @@ fn read_row(edit reader: csv.Reader, columns: Columns) -> Row {
       and is_written(record, status.trim().lower_ascii(), age.trim(), last_ok.trim())
   }
 
-  if not reader.next() { return :end_of_file }
+  if not next_row(edit reader) { return :end_of_file }
   if is_only_spaces(reader.row) { return :blank }
   if reader.row.size != columns.count {
     fail csv.ParseError { line: reader.line, kind: :wrong_cell_count }

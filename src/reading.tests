@@ -195,3 +195,27 @@ test "wherever two ditto marks are, every record is counted or the file is refus
     }
   }
 }
+
+test "a cell that hides a record is refused at its row's first line, whatever else is wrong there" {
+  cell = each("\"\nfailed,300,\"", "\"a, Found_Dead \r\nb\"", "\"a,b\rremoved\"", "\"running,\n\"")
+  (text, expected_line) = each(
+    ("\nstatus,age,{cell}\nfailed,5,\n", 2),
+    ("{cell}\n", 1),
+    ("status,age,a,b\nfailed,5,\"\n\",\nfailed,6,\"\n\",{cell}\n", 4),
+    ("{header}broken,{cell}\n", 2),
+  )
+
+  expect parse_records(text) fails BadRow { line: expected_line, problem: :hidden_record }
+}
+
+test "other notes are accepted, even with several lines, a status or a quoted ditto mark" {
+  note = each(
+    "seal failed, then the shaft\nsent to the shop",
+    "\"\"",
+    "removed, scrapped",
+    "bearing\nremoved",
+  )
+
+  expect parse_records("status,age,note\nfailed,900,\"{note}\"\nfailed,950,\"{note}\"\n")
+    == [:failed(900.0), :failed(950.0)]
+}
