@@ -823,3 +823,39 @@ test "ditto marks that hide a record refuse the file" with scenarios {
     }
   })
 }
+
+test "the report says so if the services are why no age is named" with scenarios {
+  ending = """
+    Recommendation: run to failure.
+    A schedule would save, but not at these services.
+    Running to failure costs 1 per unit of age.
+
+    """
+
+  expect_ending(five_failures, "--planned 500 --emergency 1000 --service-every 1200", ending)
+}
+
+test "the report says so if the services are why there's no if" with scenarios {
+  input = """
+    status,age
+    failed,3000
+    failed,5000
+    failed,9000
+    running,2000
+    running,4000
+    running,7000
+    running,8500
+
+    """
+
+  ending = """
+    Recommendation: run to failure.
+    The model's risk doesn't rise with age, so a new part is no safer.
+    Running to failure costs 0.5844 per unit of age.
+    Caution: wear isn't ruled out, so run this again as more records come in.
+    If the Weibull fit is right, a schedule would save, but not at these services.
+
+    """
+
+  expect_ending(input, "--planned 3000 --emergency 7500 --service-every 20000", ending)
+}
