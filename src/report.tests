@@ -402,6 +402,23 @@ test "the report says why no service is recommended" {
     .contains("Recommendation: run to failure.\n{reason}\nRunning to failure costs ")
 }
 
+test "the services are blamed just when they take away an age that would have been named" (
+  smalls: List<Small>,
+) {
+  records = small_records(smalls) + failed([4.0, 9.0])
+  costs = Costs { planned: 2.0, emergency: 5.0 }
+  without = report_on(records, costs)
+  for interval in [1.0, 6.0, 12.0, 1000.0] {
+    text = render(analysis.analyze(records, costs, interval))
+    for (naming, blaming) in [
+      ("replace at age", "run to failure.\nA schedule would save, but not at these services.\n"),
+      ("replacing at age", "fit is right, a schedule would save, but not at these services.\n"),
+    ] {
+      expect text.contains(blaming) == (without.contains(naming) and not text.contains(naming))
+    }
+  }
+}
+
 test "an earlier service may be an age that parts have reached, and need no caution" {
   young = failed([60.0, 70.0, 80.0, 90.0, 95.0]) + running(List.filled(500, 100.0))
   costs = Costs { planned: 1.0, emergency: 20.0 }
