@@ -65,9 +65,6 @@ None.
 - A saving of less than 0.1% counts as a tie, and gets "run to failure".
 - The replacement age is rounded down to the fewest digits, three or more, that keep its cost within
   0.01% of the best. `--service-every` starts from that age, and the service's age isn't shortened.
-- A schedule that's moved to a service still has to save 0.1%, or there's no schedule and no "if".
-  If even the first service is too late, the reason is the usual "No schedule would save enough to
-  matter". If the service is too early, the report says that.
 - The time between services is read to a float's 15 or more digits. Its multiples are exact, and
   one with more digits than a float holds is priced and shown as the nearest float. One that's
   beyond a float's range isn't tried.

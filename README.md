@@ -129,11 +129,12 @@ That ends the report with:
 - Decimals count as written, to 15 digits or more, so the third service at 1.2 is at 3.6.
 - The cost, the saving, the share that fail first, the cautions and the forecast are all for the new
   age. The two "If" lines follow the same rule.
-- **If neither service remains,** no age is named, even as an
-  "if", and the advice is to run to failure.
+- **If neither service remains,** no age is named, even as an "if", and the advice is to run to
+  failure. The report then says "A schedule would save, but not at these services", as its reason or
+  in place of the two "If" lines.
 - Breakdowns are still mended at once, and parts that are due now are still replaced at the
   forecast's start.
-- A report that names no replacement age stays as it is.
+- A report that names no replacement age without the option stays as it is.
 
 ## The forecast
 `--period` is how much longer each `running` part will be used, in the unit of age.

@@ -42,7 +42,7 @@ pub fn Schedule.agrees_with(self, waiting_rate: F64) -> Bool {
 
 fn Schedule.saves_enough(self) -> Bool { @relative_cost <= 1.0 - min_saving }
 
-pub type Reason = risk_not_rising | planned_not_cheaper | saving_too_small | service_too_early
+pub type Reason = risk_not_rising | planned_not_cheaper | saving_too_small | no_service_saves
 
 pub type Advice =
   | replace(Schedule)
@@ -166,9 +166,7 @@ fn advise_at_service(life: Life, costs: Costs, best_age: F64, interval: Interval
       :replace(if extra_saving >= min_extra_saving { later } else { earlier })
     }
     (some(only), none) | (none, some(only)) => :replace(only)
-    (none, none) => :run_to_failure(
-      if neighbors.earlier is none { :saving_too_small } else { :service_too_early }
-    )
+    (none, none) => :run_to_failure(:no_service_saves)
   }
 }
 
@@ -180,7 +178,7 @@ spec fn is_choice_between(advice: Advice, earlier: Schedule?, later: Schedule?) 
 
   match if earlier is none or is_later_better { later } else { earlier } {
     some(chosen) => advice is :replace(schedule) and identical(schedule, chosen)
-    none => advice is :run_to_failure(_)
+    none => advice is :run_to_failure(:no_service_saves)
   }
 }
 
@@ -234,6 +232,11 @@ pub fn advise(life: Life, costs: Costs, service_every: Interval? = none) -> Advi
     }
   }
 
+  // The services are blamed just when they take away a schedule that would have been advised.
+  claim (result is :run_to_failure(:no_service_saves))
+    == (result is not :replace(_)
+      and any best_schedule returned some(best) { best.relative_cost <= 0.999 })
+
   claim if result is :out_of_range { best_schedule returned none }
 
   is_rising = life.shape > 1.0
@@ -251,25 +254,28 @@ pub fn advise(life: Life, costs: Costs, service_every: Interval? = none) -> Advi
 
 // Both sides of a bet that parts wear: the schedule that would be advised if they do, and what it
 // adds if they don't, as a share of the cost of running to failure.
-pub data Stakes { schedule: Schedule, extra_cost: F64 }
+pub data Bet { schedule: Schedule, extra_cost: F64 }
 
-// Returns none if the life `wearing` wouldn't get a schedule.
+pub type Stakes = bet(Bet) | no_service_saves
+
+// Returns none if the life `wearing` wouldn't get a schedule, even without services.
 pub fn stakes(
   wearing: Life,
   constant: Life,
   costs: Costs,
   service_every: Interval? = none,
 ) -> Stakes? {
-  // There are stakes just when that life's advice is a schedule, and they're for that schedule.
+  // There are stakes just when that life's advice is a schedule, or would be but for the services.
   claim any advise(life, given, interval) returned advice {
     identical(life, wearing) and given == costs and interval == service_every and match result {
-      some(found) => advice is :replace(schedule) and identical(schedule, found.schedule)
-      none => advice is not :replace(_)
+      some(:bet(found)) => advice is :replace(schedule) and identical(schedule, found.schedule)
+      some(:no_service_saves) => advice is :run_to_failure(:no_service_saves)
+      none => advice is not :replace(_) | :run_to_failure(:no_service_saves)
     }
   }
 
   // The extra cost is that of the same age, under the other life.
-  claim if result is some(found) {
+  claim if result is some(:bet(found)) {
     any extra_cost(life, given, age) returned share {
       identical(life, constant)
         and given == costs
@@ -278,8 +284,12 @@ pub fn stakes(
     }
   }
 
-  :replace(schedule) = advise(wearing, costs, service_every) else return none
-  Stakes { schedule, extra_cost: extra_cost(constant, costs, schedule.age) }
+  match advise(wearing, costs, service_every) {
+    :replace(schedule) =>
+      :bet(Bet { schedule, extra_cost: extra_cost(constant, costs, schedule.age) })
+    :run_to_failure(:no_service_saves) => :no_service_saves
+    else => none
+  }
 }
 
 // Under constant risk, a schedule prevents no breakdowns. It only adds its planned replacements, of

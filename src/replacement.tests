@@ -162,7 +162,7 @@ test "costs that don't bear out the saving disagree" {
 test "the stakes are the advised schedule, and its plain cost under constant risk" {
   wearing = life_of(each(1.3, 3.5, 10.0), each(3.0, 80.0, 400.0))
   costs = Costs { planned: each(0.01, 1.0, 20.0), emergency: 100.0 }
-  bet = stakes(wearing, life_of(1.0, 100.0), costs) else panic("a schedule would save")
+  some(:bet(bet)) = stakes(wearing, life_of(1.0, 100.0), costs) else panic("a schedule would save")
   expect advise(wearing, costs) == :replace(bet.schedule)
 
   // The plain life's mean is 100, as is the cost of a breakdown, so waiting costs 1.
@@ -240,8 +240,8 @@ test "a service that costs more than waiting isn't advised, even as an if" {
   expect advise(life, costs) is :replace(_) and rate > 1.2 * run_to_failure_rate(life, costs)
 
   // Hardly any part reaches the second service.
-  expect advise(life, costs, 62.0) == :run_to_failure(:service_too_early)
-  expect stakes(life, life_of(1.0, 100.0), costs, 62.0) is none
+  expect advise(life, costs, 62.0) == :run_to_failure(:no_service_saves)
+  expect stakes(life, life_of(1.0, 100.0), costs, 62.0) is some(:no_service_saves)
   expect advise(life, costs, 48.0) is :replace(schedule) and schedule.age == 96.0
 }
 
@@ -249,7 +249,7 @@ test "a first service that hardly any part reaches isn't advised" {
   // At a hazard of 720, the series for the time in service overflows.
   interval = each(9.0, 11.0, 720.0, 1e300).sqrt()
   expect advise(life_of(each(2.0, 1e9), 1.0), usual_costs, interval)
-    == :run_to_failure(:saving_too_small)
+    == :run_to_failure(:no_service_saves)
 }
 
 test "services don't change advice that has no age" {

@@ -144,7 +144,7 @@ table explanation(reason: Reason) -> Str {
   :risk_not_rising     => "The model's risk doesn't rise with age, so a new part is no safer."
   :planned_not_cheaper => "A planned replacement costs no less than a breakdown."
   :saving_too_small    => "No schedule would save enough to matter."
-  :service_too_early   => "The last service before the best age is too early to be worth using."
+  :no_service_saves    => "A schedule would save, but not at these services."
 }
 
 fn advice_lines(decision: Decision) -> List<Text> {
@@ -175,11 +175,18 @@ table doubt(caution: Caution) -> Str {
 }
 
 fn stakes_lines(stakes: Stakes) -> List<Text> {
-  saving = percent(1.0 - stakes.schedule.relative_cost)
-  [
-    "If the Weibull fit is right, replacing at age {stakes.schedule.age} would save {saving}.",
-    "If risk is constant, doing so would cost {percent(stakes.extra_cost)} more.",
-  ]
+  match stakes {
+    :bet(bet) => {
+      saving = percent(1.0 - bet.schedule.relative_cost)
+      [
+        "If the Weibull fit is right, replacing at age {bet.schedule.age} would save {saving}.",
+        "If risk is constant, doing so would cost {percent(bet.extra_cost)} more.",
+      ]
+    }
+    :no_service_saves => [
+      "If the Weibull fit is right, a schedule would save, but not at these services.",
+    ]
+  }
 }
 
 fn recommendation(conclusion: Conclusion) -> Text {

@@ -392,12 +392,9 @@ test "a forecast that passes over a rising Weibull fit ends with what that fit w
 test "the report says why no service is recommended" {
   records = failed([90.0, 100.0, 110.0])
   costs = Costs { planned: 3.0, emergency: 5.0 }
-  (interval, reason) = each(
-    (59.5, "The last service before the best age is too early to be worth using."),
-    (200.0, "No schedule would save enough to matter."),
-  )
-
-  expect 50.0 < number_after(report_on(records, costs), "replace at age ") < 100.0
+  interval = each(59.5, 200.0)
+  reason = "A schedule would save, but not at these services."
+  expect 59.5 < number_after(report_on(records, costs), "replace at age ") < 100.0
   expect render(analysis.analyze(records, costs, interval))
     .contains("Recommendation: run to failure.\n{reason}\nRunning to failure costs ")
 }
