@@ -169,7 +169,7 @@ test "a row of other white space is skipped if it has as many cells as the heade
   expect parse_records("{header}\u{a0},,\u{3000}\nfailed,5,\n") == [:failed(5.0)]
 }
 
-test "wherever two ditto marks are, every record is counted or the file is refused" {
+test "wherever two ditto marks are, the file is refused and no record is lost" {
   var rows: List<List<Text>> = [
     ["status", "age", "last_ok"],
     ["failed", "1", ""],
@@ -186,12 +186,12 @@ test "wherever two ditto marks are, every record is counted or the file is refus
   }
 
   line_end = each("\n", "\r\n")
+  expect parse_records(rows.map(row => row.join(",")).join(line_end)).size == 5
   for second in 0..4 * rows.size {
     for first in 0..second {
       var marked = copy rows
       for cell in [first, second] { marked[cell / 4][cell % 4] = "\"" }
-      records = parse_records(marked.map(row => row.join(",")).join(line_end)) catch _ { continue }
-      expect records.size == rows.size - 1
+      expect parse_records(marked.map(row => row.join(",")).join(line_end)) fails _
     }
   }
 }
