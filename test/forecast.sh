@@ -46,3 +46,14 @@ awk '/^Replace at / { planned = $5 } /^Parts due now/ { gsub(",", ""); due = $4 
 # A first service this late is reached by only 1 part in e, so most replacements are breakdowns.
 forecast 19000 --service-every 1000
 awk '/^Replace at 1000 / { ok = ($5 / ($4 + $5) - exp(-1)) ^ 2 < 0.02 ^ 2 } END { exit !ok }' out
+
+# One late failure only hints at wear. That fit has about one breakdown for each of its mean lives.
+awk 'BEGIN {
+  print "status,age\nfailed,750"
+  for (i = 1; i <= 1000000; i++) print "running," i / 1000
+}' > records.csv
+
+forecast 100000
+awk '/^Weibull / { expected = 1e6 * 100000 / $5 }
+  /Breakdowns would be / { ok = ($10 / expected - 1) ^ 2 < 0.04 ^ 2 && $13 + 0 > $10 }
+  END { exit !ok }' out
