@@ -203,8 +203,10 @@ is given those inputs.
   are worked out from the very age that it names. Without `--service-every`, if the search for the
   best age finds one that saves that much, that age is recommended.
 - **With `--service-every`,** a schedule or an "if" is given only if there would be one without the
-  option, and only if it still saves 0.1% at its new age. The new age is worked out from the old one
-  and the time between services. That it falls on a service, and on the right one, is only tested.
+  option, and only if it still saves 0.1% at its new age. Two services are worked out from the old
+  age and the time between services. If either is priced and saves 0.1%, there's a schedule, and if
+  both are, the later is used just when it saves 0.1 of a point more. The services are given as the
+  reason just when they took away a schedule or an "if". Finding those two services is only tested.
 - **No advice.** If no part outlived a failure and a planned replacement costs less than a
   breakdown, neither a schedule nor running to failure is recommended. That's the only case in which
   the result is that the records can't measure how risk changes.
@@ -217,9 +219,13 @@ is given those inputs.
 - **The parts in a forecast** are just the running ones. Each policy's totals are made from groups
   that hold each of those parts once, and no other. The counts of parts in service and due now are
   right.
-- **A forecast** is worked out from the model in use, your period and your costs. It has a schedule
-  just when one was recommended, and for that very age. It's marked as resting on a poor fit just
-  when the fit check says so.
+- **A forecast's table** is worked out from the model in use, your period and your costs. It has a
+  schedule just when one was recommended, and for that very age. It's marked as resting on a poor
+  fit just when the fit check says so.
+- **A hint of wear** gives a forecast either the Weibull fit's figures or the caution, just when
+  constant risk is used and that fit's shape is above 1. The figures are worked out from that fit,
+  for running the same parts to failure over the same period. That the caution is given only beyond
+  the limits is only tested.
 - **No forecast.** There are no figures without a fit, or if the shape in use is below 0.2 or
   above 50. With a fit, the first two of [the reasons for no forecast](#the-forecast) are given just
   when they apply, in that order.
@@ -234,25 +240,27 @@ float's range. If the check ever failed, the program would stop without a report
 
 ### Only tested
 - **Opening the file, and finding its rows.** The proofs start from the rows that Stet's CSV library
-  gives. That every valid file is accepted, and gets a report, is also only tested.
+  gives. That every valid file is accepted, and gets a report, is also only tested, and so is
+  refusing a cell that hides a record.
 - **The ages at which the fit check and the observed curve place each failure,** and that the
   statistics make the right use of what they're given.
 - **All of the numbers,** so also that a fit is the likeliest, that a replacement age is the
   cheapest, and how wide each found-dead window is taken to be. The fits and the observed curve are
-  compared with published results and with plain formulas, the fit check with a plain version and
-  with simulated fleets, the advice with a plain search, and the extra cost with a plain sum.
-- **That a replacement age falls on the right service.** One step is proved: the division that picks
-  the service. The code that gives it your numbers and turns its answer into an age isn't, even if
+  compared with published results and with plain formulas, the fit check with simulated fleets and
+  its bands with a plain version, the advice with a plain search, and the extra cost with a plain
+  sum.
+- **That the two services are the ones around the best age.** One step is proved: the division that
+  picks them. The code that gives it your numbers and turns its answers into ages isn't, even if
   your numbers are whole.
 - **The forecast's figures,** so also that each group is weighted by its size, and that a period
   brings a forecast at all. They're compared with Poisson's formula, a published series, simulated
   periods, a finer calculation, and following and adding up the parts one at a time.
 - **The other refusals:** that ages are too far apart, that older parts were found dead no more
-  often, that no schedule is worth searching for, that the best age is out of range, that a first
-  service is too late to be worth pricing, which reason a service is turned down with, and a
-  forecast's last two reasons.
+  often, that no schedule is worth searching for, that the best age is out of range, that a service
+  is too late to be worth pricing, and a forecast's last two reasons.
 - **The report's words and figures,** so also that both "if" lines are printed. The proofs stop at
   the results that it's written from.
 
 Nothing is proved about the C library. A million records take about a second, or up to about 20 if
-many were found dead. A forecast for a million parts in service adds up to about 5 seconds.
+many were found dead, though evenly staggered windows can take minutes. A forecast for a million
+parts in service adds up to about 5 seconds.

@@ -1,4 +1,6 @@
 # Reviews
+Each review describes the program as it was then. Of their findings, only the first's gap 5 and the
+second's bug 2 are still open.
 
 ## 2027-01-06, after `--service-every`
 **No bug found.** Five gaps below are for the owner to decide.
