@@ -1,7 +1,9 @@
 # Notes
 
 ## Open questions about the spec
-None.
+- Ditto marks can still hide a row whose status is misspelled or missing, such as `faild,300,"`. It
+  isn't a record, and reads as a note of several lines, which has to be accepted. Should a cell be
+  refused too if it has a line with as many commas as the header? That would refuse more notes.
 
 ## Rules that must always hold
 1. A part that's still running, or was removed while it worked, is never counted as a failure.
