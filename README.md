@@ -43,15 +43,16 @@ That prints:
 
 `--planned` is the cost of one planned replacement, and `--emergency` is the whole cost of one
 breakdown. Leave both out to see just the fits. `--service-every` puts the replacement age on
-[a routine service](#routine-services), and `--period` adds [a forecast](#the-forecast). With no
-file, or `-`, it reads standard input.
+[a routine service](#routine-services), and `--period` adds [a forecast](#the-forecast). Each option
+takes a number above 0. With no file, or `-`, the program reads standard input.
 
 It exits with 0 after a report, even one with no fit, 1 for a bad record, 2 for a bad option or an
 unreadable file, and 3 if the output was lost.
 
 ## The records
-A CSV file with one row for each part's life. Ages are in any one unit. Other columns are ignored,
-and so are rows that have only spaces, tabs and commas.
+The records go in a CSV file, with one row for each part's life. Ages are in any one unit. Columns
+other than `status`, `age` and `last_ok` are ignored, and so are rows that have only spaces, tabs
+and commas. One bad row refuses the whole file.
 
     pump,status,age,last_ok
     P-1,failed,4130,
@@ -81,7 +82,8 @@ even when the fit check passes.
 
 ## Reading the report
 - **The models** are maximum-likelihood fits. A shape above 1 means that risk rises with age. The
-  scale is the age by which 63% have failed. The evidence is the likelihood-ratio statistic.
+  scale is the age by which 63% have failed. The evidence is the likelihood-ratio statistic, and the
+  Weibull model is used only if that's over 3.84.
 - **Observed** survival uses no model. It's Turnbull's estimate, which is the Kaplan-Meier curve if
   no part was found dead. It's rough at ages that few parts have reached.
 - **The fit check** takes 15 failures. It asks whether the model in use needs its risk adjusted in
@@ -96,7 +98,11 @@ even when the fit check passes.
   - old parts that were all found dead, but never seen working beyond the young parts' ages
   - a short burst of failures, at an age that many parts reached
 - **The recommendation** has the lowest long-run cost, if each replacement is as good as new. That
-  may no longer be so once `--service-every` has moved it.
+  may no longer be so once `--service-every` has moved it. A saving of under 0.1% counts as a tie,
+  and the advice is then to run to failure.
+- **A caution** follows the advice if the fit is poor, if no part has been seen working at the
+  recommended age, or if constant risk is used though wear isn't ruled out. That last one means that
+  the Weibull fit's shape is above 1, or that no part outlived a failure.
 - **There's no recommendation if no part outlived a failure** and a planned replacement is the
   cheaper kind. Such records can't measure how risk changes with age, even if they suggest sudden
   wear-out, as when 50 pumps all worked at 900 hours and were dead by 1,000. If a planned
