@@ -71,7 +71,8 @@ If a failure's age is only roughly known, such as to the year, enter it as `foun
 **Don't use `"` as a ditto mark.** Two of them quote all that's between, records included. So a file
 is refused if any cell has both a line break and a comma and, cut at those, has a piece that's just
 a status. This may refuse an innocent note of several lines, such as one with the line `removed,
-scrapped`. Reword that note, or put it on one line.
+scrapped`. Reword that note, or put it on one line. Ditto marks can still hide a row whose status is
+misspelled or missing, and that row is then left out with no warning.
 
 **If you entered parts that were taken out as `running`, re-enter them as `removed`.** Otherwise the
 forecast takes them to be still in service.
@@ -89,7 +90,7 @@ even when the fit check passes.
 - **The fit check** takes 15 failures. It asks whether the model in use needs its risk adjusted in
   any of five bands of age. It also asks whether the oldest 2, 4, 8 and so on of the parts, up to
   half, failed far more or less often than the model says, once they were older than the rest. It
-  calls a right model poor at most about one time in 20, and often nearer one in 100.
+  calls a right model POOR at most about one time in 20, within [the limits below](#limits).
 - **A pass can still miss a wrong model,** so look at the widest gap too. It's weak evidence when
   failures are few, or when parts were inspected only once or at few ages. It can also miss:
   - wear that starts at an age that no part has reached, or only a handful
@@ -109,8 +110,7 @@ even when the fit check passes.
   replacement is no cheaper, running to failure is right whatever the risk, and is recommended.
 - **If the records only hint at wear,** constant risk is used, and the advice is to run to failure.
   But if the Weibull fit would have given a schedule, the report ends with both sides of that bet,
-  for you to weigh with what you know of the part. These lines aren't a recommendation, and the
-  cautions don't cover their age, which may be one that no part has reached.
+  for you to weigh with what you know of the part. These lines aren't a recommendation.
 
       If the Weibull fit is right, replacing at age 3880 would save 47.2%.
       If risk is constant, doing so would cost 45.3% more.
@@ -267,6 +267,14 @@ float's range. If the check ever failed, the program would stop without a report
 - **The report's words and figures,** so also that both "if" lines are printed. The proofs stop at
   the results that it's written from.
 
-Nothing is proved about the C library. A million records take about a second, or up to about 20 if
-many were found dead, though evenly staggered windows can take minutes. A forecast for a million
-parts in service adds up to about 5 seconds.
+Nothing is proved about the C library.
+
+## Limits
+- **A false POOR can come more often than one time in 20.** That figure is rough with few failures:
+  with just 15, one trial gave 71 in 1,000. It also assumes true records. In a large fleet, POOR is
+  far likelier if rounded ages are entered as `failed`, or if parts that have died unnoticed since
+  their last inspection are entered as `running`.
+- **An "If" line may name an age that no part has reached,** and no caution says so.
+- **A million records usually take a few seconds,** but found-dead windows can take much longer. A
+  million windows from 2i to 2i + 1000 (0 to 1000, 2 to 1002 and so on) took nearly three minutes.
+  A forecast for a million parts in service adds up to about 5 seconds.
