@@ -1,6 +1,6 @@
 import math
 import ./records { Record }
-import ./samples { Small, Watch, failed, found_dead, running, small_records }
+import ./samples { Small, Watch, failed, found_dead, life_of, running, small_records }
 
 // The textbook formula, with none of the program's code.
 fn plain_log_likelihood(records: [Record], shape: F64, scale: F64) -> F64 {
@@ -86,7 +86,7 @@ test "luck alone exceeds the evidence that's needed one time in 20" {
 }
 
 test "evidence that just equals what's needed isn't enough" {
-  life = Life { shape: 1.0, anchor_age: 1.0, log_anchor_hazard: 0.0 }
+  life = life_of(1.0, 1.0)
   for (evidence, model) in [
     (evidence_needed, Model.constant),
     (evidence_needed.nextafter(9.0), Model.weibull),

@@ -1,9 +1,9 @@
 import ./fitting { Fits }
 import ./likelihood { Fit }
 import ./records { Record }
-import ./samples { Small, failed, found_dead, life_of, removed, running, small_records }
-
-const usual_costs = Costs { planned: 1.0, emergency: 5.0 }
+import ./samples {
+  Small, failed, found_dead, life_of, removed, running, small_records, usual_costs,
+}
 
 fn forecast_for(records: [Record], period: F64, costs: Costs? = usual_costs) -> Forecast {
   of(analysis.analyze(records, costs), costs, period) else panic("the records have a fit")

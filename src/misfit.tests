@@ -1,6 +1,6 @@
 import random
 import ./records { Record, Window }
-import ./samples { Watch, failed, found_dead, running }
+import ./samples { Watch, failed, found_dead, life_of, running }
 import ./fitting
 
 fn judge_chosen(fleet: Fleet) -> Verdict { judge(fleet, fitting.fit(fleet).chosen().1.life) }
@@ -51,7 +51,7 @@ test "a true Weibull life with only a few old parts is called poor at most one t
 }
 
 test "no number of young parts hides old ones that fail far too soon, or last far too long" {
-  life = samples.life_of(1.0, 1000.0)
+  life = life_of(1.0, 1000.0)
   old_ages = List.filled_by(each(5, 15, 40), i => 450.0 + F64(i))
   old_parts = each(
     failed(old_ages),
@@ -100,14 +100,14 @@ test "a poor fit is called poor when most parts were found dead at their one ins
 }
 
 test "parts that were found dead long after any could have lasted don't hide a poor fit" {
-  life = Life { shape: 1.0, anchor_age: 1.0, log_anchor_hazard: 0.0 }
+  life = life_of(1.0, 1.0)
   records = failed(List.filled(15, 1.0)) + found_dead(List.filled(each(0, 200_000), (0.0, 1e6)))
   expect judge(Fleet.of(records), life) == :poor
 }
 
 test "parts that were found dead very late don't hide that none fails in the last band" {
   // Five failures are due in each band, and the last has none, which puts the evidence at 10.
-  life = Life { shape: 1.0, anchor_age: 1000.0, log_anchor_hazard: 0.0 }
+  life = life_of(1.0, 1000.0)
   records = failed(List.filled_by(20, i => F64(i) + 0.5)) + running(List.filled(1000, 25.0))
   expect judge(Fleet.of(records + found_dead(List.filled(each(0, 100), (0.0, 1e9)))), life) == :poor
 }
@@ -193,7 +193,7 @@ fn plain_evidence(records: [Record]) -> F64 {
 
 test "a fit turns poor where a plain search finds that the evidence reaches 9.49" {
   // These parts have about the risk of this life, and are then made to wear out more and more.
-  life = Life { shape: 1.0, anchor_age: 1.0, log_anchor_hazard: 0.0 }
+  life = life_of(1.0, 1.0)
   window_count = each(0, 1, 3)
   spread = each(0.05, 0.2)
   tipping_shape = bisect(1.0, 4.0, shape => {
@@ -250,7 +250,7 @@ test "however parts were watched, the verdict turns where a plain search says th
 ) {
   set_time_limit(120s)
 
-  life = Life { shape: 1.0, anchor_age: 1.0, log_anchor_hazard: 0.0 }
+  life = life_of(1.0, 1.0)
   sightings = [Sighting.seen_before(first), :seen_failing] + others
   if Fleet.of(sighted(sightings, 1.0)).failure_count() < 15 { return }
 

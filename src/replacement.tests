@@ -1,7 +1,5 @@
 import random
-import ./samples { life_of }
-
-const usual_costs = Costs { planned: 1.0, emergency: 5.0 }
+import ./samples { life_of, usual_costs }
 
 // The cost rate at each of many ages, by adding up survival in small steps. The last age is so late
 // that it stands for running to failure.
@@ -18,6 +16,10 @@ fn plain_rates(shape: F64, costs: Costs, last_age: F64) -> List<F64> {
   rates
 }
 
+fn plain_rate(shape: F64, costs: Costs, age: F64) -> F64 {
+  plain_rates(shape, costs, age).last() else panic("there are rates")
+}
+
 test "the advice is as cheap as any age that a plain search finds" {
   shape = each(0.8, 1.0, 1.05, 1.3, 2.0, 3.5, 10.0)
   costs = Costs { planned: each(1.0, 10.0, 50.0, 90.0, 100.0, 150.0), emergency: 100.0 }
@@ -27,7 +29,7 @@ test "the advice is as cheap as any age that a plain search finds" {
   cheapest = rates.min() else panic("there are rates")
   expect (run_to_failure_rate(life, costs) / waiting).is_near(1.0, 1e-4)
   if advise(life, costs) is :replace(schedule) {
-    actual = plain_rates(shape, costs, schedule.age).last() else panic("there are rates")
+    actual = plain_rate(shape, costs, schedule.age)
     expect actual < waiting and actual <= cheapest * 1.0002
     expect (schedule.cost_rate / actual).is_near(1.0, 1e-6)
     expect schedule.relative_cost.is_near(actual / waiting, 1e-4)
@@ -64,9 +66,7 @@ test "an age has a fourth digit only if three would cost over 0.01% more" {
     scale = 125.0 + F64(step) / 8.0
     :replace(schedule) = advise(life_of(20.0, scale), usual_costs) else panic("it saves over half")
     whole_age = schedule.age.floor()
-    whole_rate =
-      plain_rates(20.0, usual_costs, whole_age * 100.0 / scale).last() else panic("there are rates")
-
+    whole_rate = plain_rate(20.0, usual_costs, whole_age * 100.0 / scale)
     expect (schedule.age == whole_age) == (whole_rate <= cheapest * 1.0001)
     if schedule.age == whole_age { whole_count += 1 }
   }
@@ -166,7 +166,7 @@ test "the stakes are the advised schedule, and its plain cost under constant ris
   expect advise(wearing, costs) == :replace(bet.schedule)
 
   // The plain life's mean is 100, as is the cost of a breakdown, so waiting costs 1.
-  rate = plain_rates(1.0, costs, bet.schedule.age).last() else panic("there are rates")
+  rate = plain_rate(1.0, costs, bet.schedule.age)
   expect (rate / (1.0 + bet.extra_cost)).is_near(1.0, 1e-6)
 }
 
@@ -183,10 +183,6 @@ test "the units of age and of cost don't change the extra cost" {
   cost_unit = each(5e-324, 1.0, 1e300)
   costs = Costs { planned: 2.0 * cost_unit, emergency: 5.0 * cost_unit }
   expect extra_cost(life_of(1.0, age_unit), costs, 2.0.ln() * age_unit).is_near(0.4, 1e-12)
-}
-
-fn plain_rate(shape: F64, costs: Costs, age: F64) -> F64 {
-  plain_rates(shape, costs, age).last() else panic("there are rates")
 }
 
 test "a schedule is at the better of the two nearest services, and has that age's plain figures" {

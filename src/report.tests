@@ -2,9 +2,8 @@ import ./demand { Demand }
 import ./forecast { Period, Scheduled }
 import ./records { Record }
 import ./replacement { Costs }
-import ./samples { Small, failed, found_dead, removed, running, small_records }
+import ./samples { Small, failed, found_dead, removed, running, small_records, usual_costs }
 
-const usual_costs = Costs { planned: 1.0, emergency: 5.0 }
 const equal_costs = Costs { planned: 5.0, emergency: 5.0 }
 
 fn report_on(records: [Record], costs: Costs? = usual_costs) -> Text {

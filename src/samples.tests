@@ -1,7 +1,10 @@
-// Records for the tests of several modules.
+// Records, lives and costs for the tests of several modules.
 import random
 import ./records { Age, FailureAge, Fleet, Record, Window }
+import ./replacement { Costs }
 import ./weibull { Life }
+
+pub const usual_costs = Costs { planned: 1.0, emergency: 5.0 }
 
 pub fn failed(ages: [F64]) -> List<Record> { ages.map(age => Record.failed(FailureAge(age))) }
 
