@@ -1,10 +1,21 @@
 // These tests run the real main on a simulated machine.
 import server/scenarios { CommandResult, run_command, start_command, write_file }
+import ./fleets { saved_report }
 
 const unfailed = "status,age\nrunning,100\nrunning,250\n"
 
 fn with_tool(scene: fn()) {
   scenarios.run(main, autostart: false, files: [("unfailed.csv", unfailed)], scene)
+}
+
+// Expects the findings that these records get with no options, and then this ending.
+fn expect_ending(records: [u8], options: Str, ending: Str) {
+  with_tool(() => {
+    write_file("records.csv", records)
+    plain = run_command("records.csv").stdout
+    findings = plain.trim_suffix("For a recommendation, give --planned and --emergency.\n")
+    expect run_command("records.csv {options}") == CommandResult { stdout: findings + ending }
+  })
 }
 
 test "the records are counted by kind" with scenarios {
@@ -81,69 +92,72 @@ test "each cost reaches the advice as itself" with scenarios {
   })
 }
 
-const pumps: [u8] = embed "../examples/pumps.csv"
 const pumps_report: [u8] = embed "../examples/pumps.txt"
 
 test "the example gives its whole report" with scenarios {
   with_tool(() => {
-    write_file("pumps.csv", pumps)
+    write_file("pumps.csv", fleets.pumps)
     expect run_command("pumps.csv --planned 1200 --emergency 7500")
       == CommandResult { stdout: pumps_report.utf8_lossy() }
   })
 }
 
-test "sudden wear-out gets no advice, though the fit is poor" with scenarios {
-  input = "status,age,last_ok\n" + "found_dead,1000,900\n".repeat(50)
-  report = """
-    50 records: 0 failed, 50 found dead, 0 still running
+// These fleets' other tests need only spell out the ending that their options bring.
+test "with no options, each fleet gets its saved report" with scenarios {
+  cases: List<(Text, Text)> = [
+    ("two_failures", fleets.two_failures),
+    ("falling_risk", fleets.falling_risk),
+    ("mostly_young", fleets.mostly_young()),
+    ("hinting", fleets.hinting),
+    ("hinting_when_inspected", fleets.hinting_when_inspected),
+    ("sudden_wear_out", fleets.sudden_wear_out),
+    ("one_window", fleets.one_window),
+    ("one_late_failure", fleets.one_late_failure),
+  ]
 
-    Model          Shape  Scale  Median life  Mean life  Log-likelihood
-    Constant risk      1  949.1        657.9      949.1         -162.54
-
-    No Weibull fit: no part was seen working beyond an age by which another had failed.
-    Constant risk is used instead.
-
-    Share of parts surviving
-     Age  Observed  Constant risk
-     900    100.0%          38.7%
-    1000      0.0%          34.9%
-
-    Fit check: POOR. The records differ from the model more than luck would explain.
-    The widest gap is at age 900: 100.0% observed, 38.7% fitted.
-
-    No recommendation: these records can't measure how risk changes with age.
-    Wear isn't ruled out, so a schedule might cost less than waiting.
-
-    """
-
+  (name, input) = each(cases)
   with_tool(() => {
-    expect run_command("--planned 1 --emergency 50", input: input)
-      == CommandResult { stdout: report }
+    expect run_command("", input: input) == CommandResult { stdout: saved_report(name) }
   })
 }
 
-test "a failure that no part outlived gets advice only if planning is no cheaper" with scenarios {
-  input = "status,age,last_ok\nfailed,1000,\nrunning,300,\nrunning,800,\n"
-  findings = """
-    3 records: 1 failed, 0 found dead, 2 still running
+test "a removed part is counted apart, and changes nothing else in the findings" with scenarios {
+  cases: List<(Text, Text, Text)> = [
+    (
+      fleets.hinting_with_one_removed,
+      "hinting",
+      "7 records: 3 failed, 0 found dead, 3 still running, 1 removed",
+    ),
+    (
+      fleets.none_in_service,
+      "two_failures",
+      "3 records: 2 failed, 0 found dead, 0 still running, 1 removed",
+    ),
+  ]
 
-    Model          Shape  Scale  Median life  Mean life  Log-likelihood
-    Constant risk      1   2100         1456       2100           -8.65
+  (input, name_if_running, counts) = each(cases)
+  report = saved_report(name_if_running)
+  (_, some(rest)) = report.cut('\n') else panic("a report has several lines")
+  with_tool(() => {
+    expect run_command("", input: input) == CommandResult { stdout: "{counts}\n{rest}" }
+  })
+}
 
-    No Weibull fit: no part was seen working beyond an age by which another had failed.
-    Constant risk is used instead.
+test "sudden wear-out gets no advice, though the fit is poor" with scenarios {
+  ending = """
+    No recommendation: these records can't measure how risk changes with age.
+    Wear isn't ruled out, so a schedule might cost less than waiting.
 
-    Share of parts surviving
-     Age  Observed  Constant risk
-    1000      0.0%          62.1%
-
-    Fit check: too few failures to judge, which takes 15.
-    The widest gap is at age 1000: 0.0% observed, 62.1% fitted.
     """
 
+  expect_ending(fleets.sudden_wear_out, "--planned 1 --emergency 50", ending)
+}
+
+test "a failure that no part outlived gets advice only if planning is no cheaper" with scenarios {
   no_advice = """
     No recommendation: these records can't measure how risk changes with age.
     Wear isn't ruled out, so a schedule might cost less than waiting.
+
     """
 
   advice = """
@@ -151,43 +165,18 @@ test "a failure that no part outlived gets advice only if planning is no cheaper
     The model's risk doesn't rise with age, so a new part is no safer.
     Running to failure costs 3.571 per unit of age.
     Caution: wear isn't ruled out, so run this again as more records come in.
+
     """
 
   (planned, ending) = each((7500, advice), (1200, no_advice))
-  with_tool(() => {
-    expect run_command("--planned {planned} --emergency 7500", input: input)
-      == CommandResult { stdout: "{findings}\n\n{ending}\n" }
-  })
+  expect_ending(fleets.one_late_failure, "--planned {planned} --emergency 7500", ending)
 }
 
 test "blank lines are skipped, but count in a message's line number" with scenarios {
   input = "  \nstatus,age,last_ok\nfailed,900,\n   \nrunning,4000,\n , \n\t\nfailed,2500,\n,,,,\n "
-  report = """
-    3 records: 2 failed, 0 found dead, 1 still running
-
-    Model          Shape  Scale  Median life  Mean life  Log-likelihood
-    Constant risk      1   3700         2565       3700          -18.43
-    Weibull        1.392   3477         2672       3172          -18.31
-
-    The records don't show that risk changes with age, so constant risk is used.
-    The evidence for a change is 0.25, and over 3.84 is taken as real.
-
-    Share of parts surviving
-     Age  Observed  Constant risk  Weibull
-     900     66.7%          78.4%    85.9%
-    2500     33.3%          50.9%    53.2%
-    4000     33.3%          33.9%    29.7%
-
-    Fit check: too few failures to judge, which takes 15.
-    The widest gap is just before age 900: 100.0% observed, 78.4% fitted.
-
-    For a recommendation, give --planned and --emergency.
-
-    """
-
   with_tool(() => {
     write_file("pumps.csv", input)
-    expect run_command("pumps.csv") == CommandResult { stdout: report }
+    expect run_command("pumps.csv") == CommandResult { stdout: saved_report("two_failures") }
     expect run_command("", input: "status,age,last_ok\nfailed,900,\n   \nrunning,4000\n")
       == CommandResult {
         exit_code: 1,
@@ -197,37 +186,7 @@ test "blank lines are skipped, but count in a message's line number" with scenar
 }
 
 test "a hint of wear adds what's at stake, if a schedule would save enough" with scenarios {
-  input = """
-    status,age,last_ok
-    failed,3000,
-    failed,5000,
-    failed,9000,
-    running,4000,
-    running,2000,
-    running,7000,
-    running,8500,
-
-    """
-
-  report = """
-    7 records: 3 failed, 0 found dead, 4 still running
-
-    Model          Shape  Scale  Median life  Mean life  Log-likelihood
-    Constant risk      1  12830         8895      12830          -31.38
-    Weibull        2.604   8760         7610       7781          -29.94
-
-    The records don't show that risk changes with age, so constant risk is used.
-    The evidence for a change is 2.88, and over 3.84 is taken as real.
-
-    Share of parts surviving
-     Age  Observed  Constant risk  Weibull
-    3000     83.3%          79.2%    94.0%
-    5000     62.5%          67.7%    79.3%
-    9000      0.0%          49.6%    34.2%
-
-    Fit check: too few failures to judge, which takes 15.
-    The widest gap is at age 9000: 0.0% observed, 49.6% fitted.
-
+  advice = """
     Recommendation: run to failure.
     The model's risk doesn't rise with age, so a new part is no safer.
     Running to failure costs 0.5844 per unit of age.
@@ -241,50 +200,12 @@ test "a hint of wear adds what's at stake, if a schedule would save enough" with
 
     """
 
-  with_tool(() => {
-    expect run_command("--planned 1200 --emergency 7500", input: input)
-      == CommandResult { stdout: report + stakes }
-
-    expect run_command("--planned 7000 --emergency 7500", input: input)
-      == CommandResult { stdout: report }
-  })
+  expect_ending(fleets.hinting, "--planned 1200 --emergency 7500", advice + stakes)
+  expect_ending(fleets.hinting, "--planned 7000 --emergency 7500", advice)
 }
 
 test "parts found dead can hint at wear too" with scenarios {
-  input = """
-    status,age,last_ok
-    failed,2500,
-    failed,6100,
-    found_dead,6000,4000
-    found_dead,3000,0
-    running,1500,
-    running,5200,
-    running,7000,
-    running,9000,
-
-    """
-
-  report = """
-    8 records: 2 failed, 2 found dead, 4 still running
-
-    Model          Shape  Scale  Median life  Mean life  Log-likelihood
-    Constant risk      1   9421         6530       9421          -25.00
-    Weibull        1.576   7982         6326       7167          -24.63
-
-    The records don't show that risk changes with age, so constant risk is used.
-    The evidence for a change is 0.74, and over 3.84 is taken as real.
-
-    Share of parts surviving
-     Age  Observed  Constant risk  Weibull
-    2500     71.4%          76.7%    85.2%
-    5200     71.4%          57.6%    60.1%
-    6000     53.6%          52.9%    52.8%
-    6100     35.7%          52.3%    52.0%
-    9000     35.7%          38.5%    29.9%
-
-    Fit check: too few failures to judge, which takes 15.
-    The widest gap is just before age 2500: 100.0% observed, 76.7% fitted.
-
+  ending = """
     Recommendation: run to failure.
     The model's risk doesn't rise with age, so a new part is no safer.
     Running to failure costs 0.5307 per unit of age.
@@ -294,10 +215,7 @@ test "parts found dead can hint at wear too" with scenarios {
 
     """
 
-  with_tool(() => {
-    expect run_command("--planned 400 --emergency 5000", input: input)
-      == CommandResult { stdout: report }
-  })
+  expect_ending(fleets.hinting_when_inspected, "--planned 400 --emergency 5000", ending)
 }
 
 test "the period has to be a number above 0" with scenarios {
@@ -309,19 +227,12 @@ test "the period has to be a number above 0" with scenarios {
   })
 }
 
-// Expects the example to get the report that it would without a period, and then this section.
-fn expect_pumps_forecast(costs: Str, period: Int, section: Str) {
-  with_tool(() => {
-    write_file("pumps.csv", pumps)
-    report = run_command("pumps.csv {costs}").stdout
-    expect report.contains("Recommendation: replace at age 3620.")
-    expect run_command("pumps.csv {costs} --period {period}")
-      == CommandResult { stdout: "{report}\n{section}" }
-  })
-}
-
 test "a schedule may cost more in a short period" with scenarios {
-  section = """
+  ending = """
+    Recommendation: replace at age 3620.
+    That costs 0.3529 per unit of age, against 0.6954 for running to failure.
+    It saves 49.3%, and 10.5% of parts will still fail first.
+
     Forecast for a period of 750
     Parts in service: 20
     Policy           Breakdowns  Planned  Spares   Cost
@@ -332,11 +243,15 @@ test "a schedule may cost more in a short period" with scenarios {
 
     """
 
-  expect_pumps_forecast("--planned 800 --emergency 5000", 750, section)
+  expect_ending(fleets.pumps, "--planned 800 --emergency 5000 --period 750", ending)
 }
 
 test "a long period has the replacements of replacements" with scenarios {
-  section = """
+  ending = """
+    Recommendation: replace at age 3620.
+    That costs 1.059 per unit of age, against 2.086 for running to failure.
+    It saves 49.3%, and 10.5% of parts will still fail first.
+
     Forecast for a period of 5200
     Parts in service: 20
     Policy           Breakdowns  Planned  Spares    Cost
@@ -346,50 +261,24 @@ test "a long period has the replacements of replacements" with scenarios {
 
     """
 
-  expect_pumps_forecast("--planned 2400 --emergency 15000", 5200, section)
+  expect_ending(fleets.pumps, "--planned 2400 --emergency 15000 --period 5200", ending)
 }
 
 test "a period of over 20 replacement ages gets no forecast" with scenarios {
-  section = """
+  ending = """
+    Recommendation: replace at age 3620.
+    That costs 0.3529 per unit of age, against 0.6954 for running to failure.
+    It saves 49.3%, and 10.5% of parts will still fail first.
+
     No forecast: try a shorter period.
 
     """
 
-  expect_pumps_forecast("--planned 800 --emergency 5000", 72500, section)
+  expect_ending(fleets.pumps, "--planned 800 --emergency 5000 --period 72500", ending)
 }
 
 test "an age that's only an if isn't forecast, and nor is a removed part" with scenarios {
-  input = """
-    status,age,last_ok
-    failed,3000,
-    failed,5000,
-    failed,9000,
-    running,4000,
-    running,2000,
-    running,7000,
-    removed,8500,
-
-    """
-
-  report = """
-    7 records: 3 failed, 0 found dead, 3 still running, 1 removed
-
-    Model          Shape  Scale  Median life  Mean life  Log-likelihood
-    Constant risk      1  12830         8895      12830          -31.38
-    Weibull        2.604   8760         7610       7781          -29.94
-
-    The records don't show that risk changes with age, so constant risk is used.
-    The evidence for a change is 2.88, and over 3.84 is taken as real.
-
-    Share of parts surviving
-     Age  Observed  Constant risk  Weibull
-    3000     83.3%          79.2%    94.0%
-    5000     62.5%          67.7%    79.3%
-    9000      0.0%          49.6%    34.2%
-
-    Fit check: too few failures to judge, which takes 15.
-    The widest gap is at age 9000: 0.0% observed, 49.6% fitted.
-
+  ending = """
     Recommendation: run to failure.
     The model's risk doesn't rise with age, so a new part is no safer.
     Running to failure costs 0.5844 per unit of age.
@@ -405,54 +294,15 @@ test "an age that's only an if isn't forecast, and nor is a removed part" with s
 
     """
 
-  with_tool(() => {
-    expect run_command("--planned 1200 --emergency 7500 --period 6000", input: input)
-      == CommandResult { stdout: report }
-  })
+  expect_ending(
+    fleets.hinting_with_one_removed,
+    "--planned 1200 --emergency 7500 --period 6000",
+    ending,
+  )
 }
 
 test "a forecast needs no costs, and risk may fall with age" with scenarios {
-  input = """
-    status,age,last_ok
-    failed,5,
-    failed,20,
-    failed,60,
-    failed,150,
-    failed,400,
-    failed,1300,
-    failed,4200,
-    running,0,
-    running,30,
-    running,2500,
-    running,6000,
-    removed,9000,
-
-    """
-
-  report = """
-    12 records: 7 failed, 0 found dead, 4 still running, 1 removed
-
-    Model           Shape  Scale  Median life  Mean life  Log-likelihood
-    Constant risk       1   3381         2343       3381          -63.88
-    Weibull        0.3842   3031         1168      11300          -56.94
-
-    Risk falls with age, so the Weibull model is used.
-    The evidence for a change is 13.88, and over 3.84 is taken as real.
-
-    Share of parts surviving
-     Age  Observed  Constant risk  Weibull
-       5     90.9%          99.9%    91.8%
-      20     81.8%          99.4%    86.5%
-      60     71.6%          98.2%    80.1%
-     150     61.4%          95.7%    73.0%
-     400     51.1%          88.8%    63.2%
-    1300     40.9%          68.1%    48.6%
-    4200     27.3%          28.9%    32.2%
-    9000     27.3%           7.0%    21.9%
-
-    Fit check: too few failures to judge, which takes 15.
-    The widest gap is at age 400: 51.1% observed, 63.2% fitted.
-
+  ending = """
     For a recommendation, give --planned and --emergency.
 
     Forecast for a period of 1000
@@ -462,87 +312,29 @@ test "a forecast needs no costs, and risk may fall with age" with scenarios {
 
     """
 
-  with_tool(() => {
-    expect run_command("--period 1000", input: input) == CommandResult { stdout: report }
-  })
+  expect_ending(fleets.falling_risk, "--period 1000", ending)
 }
 
 test "records that can't measure wear get no forecast" with scenarios {
-  input = """
-    status,age,last_ok
-    found_dead,1000,900
-    found_dead,1000,900
-    found_dead,1000,900
-    running,850,
-    running,880,
-
-    """
-
-  report = """
-    5 records: 0 failed, 3 found dead, 2 still running
-
-    Model          Shape  Scale  Median life  Mean life  Log-likelihood
-    Constant risk      1   1526         1058       1526          -11.18
-
-    No Weibull fit: no part was seen working beyond an age by which another had failed.
-    Constant risk is used instead.
-
-    Share of parts surviving
-     Age  Observed  Constant risk
-     900    100.0%          55.4%
-    1000      0.0%          51.9%
-
-    Fit check: too few failures to judge, which takes 15.
-    The widest gap is at age 1000: 0.0% observed, 51.9% fitted.
-
+  ending = """
     For a recommendation, give --planned and --emergency.
 
     No forecast: these records can't measure how risk changes with age.
 
     """
 
-  with_tool(() => {
-    expect run_command("--period 100", input: input) == CommandResult { stdout: report }
-  })
+  expect_ending(fleets.one_window, "--period 100", ending)
 }
 
 test "there's no forecast if no part is in service" with scenarios {
-  input = """
-    status,age,last_ok
-    failed,900,
-    failed,2500,
-    removed,4000,
-
-    """
-
-  report = """
-    3 records: 2 failed, 0 found dead, 0 still running, 1 removed
-
-    Model          Shape  Scale  Median life  Mean life  Log-likelihood
-    Constant risk      1   3700         2565       3700          -18.43
-    Weibull        1.392   3477         2672       3172          -18.31
-
-    The records don't show that risk changes with age, so constant risk is used.
-    The evidence for a change is 0.25, and over 3.84 is taken as real.
-
-    Share of parts surviving
-     Age  Observed  Constant risk  Weibull
-     900     66.7%          78.4%    85.9%
-    2500     33.3%          50.9%    53.2%
-    4000     33.3%          33.9%    29.7%
-
-    Fit check: too few failures to judge, which takes 15.
-    The widest gap is just before age 900: 100.0% observed, 78.4% fitted.
-
+  ending = """
     For a recommendation, give --planned and --emergency.
 
     No forecast: no part is in service.
 
     """
 
-  with_tool(() => {
-    expect run_command("--period 1000", input: input) == CommandResult { stdout: report }
-  })
+  expect_ending(fleets.none_in_service, "--period 1000", ending)
 }
 
 test "with no fit, there's no word of a forecast" with scenarios {
@@ -586,16 +378,6 @@ test "services need the costs" with scenarios {
   })
 }
 
-// Expects the findings that these records get with no options, and then this ending.
-fn expect_ending(records: [u8], options: Str, ending: Str) {
-  with_tool(() => {
-    write_file("records.csv", records)
-    plain = run_command("records.csv").stdout
-    findings = plain.trim_suffix("For a recommendation, give --planned and --emergency.\n")
-    expect run_command("records.csv {options}") == CommandResult { stdout: findings + ending }
-  })
-}
-
 test "the age falls back to the last service, and the figures follow it" with scenarios {
   ending = """
     Recommendation: replace at age 3500.
@@ -605,7 +387,11 @@ test "the age falls back to the last service, and the figures follow it" with sc
     """
 
   // With 175, the service at 3675 saves more, but not by 0.1 of a point.
-  expect_ending(pumps, "--planned 1200 --emergency 7500 --service-every {each(500, 175)}", ending)
+  expect_ending(
+    fleets.pumps,
+    "--planned 1200 --emergency 7500 --service-every {each(500, 175)}",
+    ending,
+  )
 }
 
 test "an age that's on a service stays" with scenarios {
@@ -616,7 +402,7 @@ test "an age that's on a service stays" with scenarios {
 
     """
 
-  expect_ending(pumps, "--planned 1200 --emergency 7500 --service-every 1810", ending)
+  expect_ending(fleets.pumps, "--planned 1200 --emergency 7500 --service-every 1810", ending)
 }
 
 test "the first service may be later than the best age, and than any part has reached"
@@ -629,7 +415,7 @@ test "the first service may be later than the best age, and than any part has re
 
     """
 
-  expect_ending(pumps, "--planned 1200 --emergency 7500 --service-every 10500", ending)
+  expect_ending(fleets.pumps, "--planned 1200 --emergency 7500 --service-every 10500", ending)
 }
 
 test "the forecast is for the service's age" with scenarios {
@@ -647,22 +433,14 @@ test "the forecast is for the service's age" with scenarios {
 
     """
 
-  expect_ending(pumps, "--planned 400 --emergency 2500 --service-every 1000 --period 3000", ending)
+  expect_ending(
+    fleets.pumps,
+    "--planned 400 --emergency 2500 --service-every 1000 --period 3000",
+    ending,
+  )
 }
 
 test "an age that's only an if falls on a service too" with scenarios {
-  input = """
-    status,age,last_ok
-    failed,3000,
-    failed,5000,
-    failed,9000,
-    running,4000,
-    running,2000,
-    running,7000,
-    running,8500,
-
-    """
-
   ending = """
     Recommendation: run to failure.
     The model's risk doesn't rise with age, so a new part is no safer.
@@ -673,13 +451,13 @@ test "an age that's only an if falls on a service too" with scenarios {
 
     """
 
-  expect_ending(input, "--planned 1200 --emergency 7500 --service-every 1000", ending)
+  expect_ending(fleets.hinting, "--planned 1200 --emergency 7500 --service-every 1000", ending)
 }
 
 test "the third service at 1.2 is at 3.6" with scenarios {
   // The example's ages, in thousands.
   var input = "status,age,last_ok\n"
-  for row in pumps.utf8_lossy().lines()[1..] {
+  for row in fleets.pumps.utf8_lossy().lines()[1..] {
     [_, status, age, last_ok] = row.split(',').list() else panic("it has four cells")
     input.add("{status},{age}e-3,{last_ok}" + if last_ok.is_empty() { "\n" } else { "e-3\n" })
   }
@@ -696,7 +474,7 @@ test "the third service at 1.2 is at 3.6" with scenarios {
 
 test "the forecast has no schedule if no service saves" with scenarios {
   with_tool(() => {
-    write_file("pumps.csv", pumps)
+    write_file("pumps.csv", fleets.pumps)
     command = "pumps.csv --planned 5000 --emergency 7500 --period 3000"
     expect run_command(command).stdout.contains("Replace at 8990")
     expect run_command("{command} --service-every 4500").stdout.contains("Replace at 9000")
@@ -708,7 +486,7 @@ test "the forecast has no schedule if no service saves" with scenarios {
 
 test "the limit on the period goes by the service's age" with scenarios {
   with_tool(() => {
-    write_file("pumps.csv", pumps)
+    write_file("pumps.csv", fleets.pumps)
     command = "pumps.csv --planned 1200 --emergency 7500 --service-every 2000"
     expect run_command("{command} --period 80000").stdout.contains("Replace at 4000")
     expect run_command("{command} --period 80001").stdout.ends_with("try a shorter period.\n")
@@ -717,37 +495,7 @@ test "the limit on the period goes by the service's age" with scenarios {
 
 test "a model that the oldest parts contradict is poor, though most parts are young"
     with scenarios {
-  var input = "status,age\n"
-  for i in 1..=100 { input.add("failed,{F64(i * i) / 25.0}\n") }
-  input.add("running,400\n".repeat(1000))
-  for age in 1000..=1028 by 2 { input.add("failed,{age}\n") }
-
-  report = """
-    1,115 records: 115 failed, 0 found dead, 1,000 still running
-
-    Model           Shape  Scale  Median life  Mean life  Log-likelihood
-    Constant risk       1   3728         2584       3728        -1060.72
-    Weibull        0.6452  12720         7206      17520        -1047.35
-
-    Risk falls with age, so the Weibull model is used.
-    The evidence for a change is 26.74, and over 3.84 is taken as real.
-
-    Share of parts surviving
-       Age  Observed  Constant risk  Weibull
-      5.76     98.9%          99.8%    99.3%
-     21.16     97.9%          99.4%    98.4%
-        49     96.9%          98.7%    97.3%
-     84.64     95.9%          97.8%    96.1%
-    134.56     94.8%          96.5%    94.8%
-    190.44     93.8%          95.0%    93.6%
-    262.44     92.7%          93.2%    92.1%
-    338.56     91.7%          91.3%    90.8%
-      1006     66.8%          76.4%    82.3%
-      1028      0.0%          75.9%    82.1%
-
-    Fit check: POOR. The records differ from the model more than luck would explain.
-    The widest gap is at age 1028: 0.0% observed, 82.1% fitted.
-
+  ending = """
     Recommendation: run to failure.
     The model's risk doesn't rise with age, so a new part is no safer.
     Running to failure costs 0.5708 per unit of age.
@@ -761,14 +509,7 @@ test "a model that the oldest parts contradict is poor, though most parts are yo
 
     """
 
-  with_tool(() => {
-    expect run_command("--planned 1000 --emergency 10000 --period 700", input: input)
-      == CommandResult { stdout: report }
-  })
-}
-
-fn hinting_at_wear() -> Text {
-  "status,age\nfailed,300\nfailed,400\nfailed,450\n" + "running,500\n".repeat(47)
+  expect_ending(fleets.mostly_young(), "--planned 1000 --emergency 10000 --period 700", ending)
 }
 
 test "a hint of wear ends the forecast with the Weibull fit's figures" with scenarios {
@@ -783,7 +524,7 @@ test "a hint of wear ends the forecast with the Weibull fit's figures" with scen
 
     """
 
-  expect_ending(hinting_at_wear(), "--period 500", ending)
+  expect_ending(fleets.young_and_hinting, "--period 500", ending)
 }
 
 test "a hint of wear is a caution if the period is too long for the Weibull fit" with scenarios {
@@ -798,10 +539,8 @@ test "a hint of wear is a caution if the period is too long for the Weibull fit"
 
     """
 
-  expect_ending(hinting_at_wear(), "--period 19500", ending)
+  expect_ending(fleets.young_and_hinting, "--period 19500", ending)
 }
-
-const five_failures = "status,age\nfailed,900\nfailed,950\nfailed,1000\nfailed,1050\nfailed,1100\n"
 
 test "the next service is used if the last one is too early to save" with scenarios {
   ending = """
@@ -811,7 +550,7 @@ test "the next service is used if the last one is too early to save" with scenar
 
     """
 
-  expect_ending(five_failures, "--planned 500 --emergency 1000 --service-every 450", ending)
+  expect_ending(fleets.five_failures, "--planned 500 --emergency 1000 --service-every 450", ending)
 }
 
 test "ditto marks that hide a record refuse the file" with scenarios {
@@ -832,22 +571,10 @@ test "the report says so if the services are why no age is named" with scenarios
 
     """
 
-  expect_ending(five_failures, "--planned 500 --emergency 1000 --service-every 1200", ending)
+  expect_ending(fleets.five_failures, "--planned 500 --emergency 1000 --service-every 1200", ending)
 }
 
 test "the report says so if the services are why there's no if" with scenarios {
-  input = """
-    status,age
-    failed,3000
-    failed,5000
-    failed,9000
-    running,2000
-    running,4000
-    running,7000
-    running,8500
-
-    """
-
   ending = """
     Recommendation: run to failure.
     The model's risk doesn't rise with age, so a new part is no safer.
@@ -857,5 +584,5 @@ test "the report says so if the services are why there's no if" with scenarios {
 
     """
 
-  expect_ending(input, "--planned 3000 --emergency 7500 --service-every 20000", ending)
+  expect_ending(fleets.hinting, "--planned 3000 --emergency 7500 --service-every 20000", ending)
 }
