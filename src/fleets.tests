@@ -11,9 +11,25 @@ pub fn saved_report(name: Str) -> Text {
 // README.md's example, whose risk rises with age.
 pub const pumps: [u8] = embed "../examples/pumps.csv"
 
+pub const wearing = """
+  status,age,last_ok
+  failed,600,
+  failed,850,
+  failed,1000,
+  failed,1150,
+  failed,1400,
+  running,300,
+  running,700,
+
+  """
+
 // Risk rises steeply.
 pub const five_failures =
   "status,age\nfailed,900\nfailed,950\nfailed,1000\nfailed,1050\nfailed,1100\n"
+
+// Risk rises more steeply still. It has a byte-order mark, CR LF, and stray spaces and capitals.
+pub const from_a_spreadsheet = "\u{feff}Pump, Age ,STATUS\r\n\"P1, north\", 985 , Failed\r\n"
+  + "P2,1e3,FAILED\r\n,,\r\nP3,1012,failed\r\nP4,400,Running\r\nP5,650,Removed"
 
 // These are too few to show a change in risk.
 pub const two_failures = "status,age,last_ok\nfailed,900,\nfailed,2500,\nrunning,4000,\n"
@@ -75,6 +91,17 @@ pub const hinting_when_inspected = """
 
 pub const young_and_hinting =
   "status,age\nfailed,300\nfailed,400\nfailed,450\n" + "running,500\n".repeat(47)
+
+// Older parts were found dead no more often, so there's no Weibull fit.
+pub const only_young_found_dead = """
+  status,age,last_ok
+  found_dead,400,0
+  found_dead,900,0
+  running,1200,
+  running,2000,
+  running,2600,
+
+  """
 
 // In the next three, no part outlived a failure.
 pub const sudden_wear_out = "status,age,last_ok\n" + "found_dead,1000,900\n".repeat(50)

@@ -32,11 +32,14 @@ test "the example gives its whole report" with scenarios {
 // These fleets' other tests need only spell out the ending that their options bring.
 test "with no options, each fleet gets its saved report" with scenarios {
   cases: List<(Text, Text)> = [
+    ("wearing", fleets.wearing),
+    ("from_a_spreadsheet", fleets.from_a_spreadsheet),
     ("two_failures", fleets.two_failures),
     ("falling_risk", fleets.falling_risk),
     ("mostly_young", fleets.mostly_young()),
     ("hinting", fleets.hinting),
     ("hinting_when_inspected", fleets.hinting_when_inspected),
+    ("only_young_found_dead", fleets.only_young_found_dead),
     ("sudden_wear_out", fleets.sudden_wear_out),
     ("one_window", fleets.one_window),
     ("one_late_failure", fleets.one_late_failure),

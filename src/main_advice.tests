@@ -11,6 +11,17 @@ test "each cost reaches the advice as itself" with scenarios {
   })
 }
 
+test "parts that wear are run to failure if planned work costs as much" with scenarios {
+  ending = """
+    Recommendation: run to failure.
+    A planned replacement costs no less than a breakdown.
+    Running to failure costs 1.97 per unit of age.
+
+    """
+
+  expect_ending(fleets.wearing, "--planned 2000 --emergency 2000", ending)
+}
+
 test "sudden wear-out gets no advice, though the fit is poor" with scenarios {
   ending = """
     No recommendation: these records can't measure how risk changes with age.

@@ -54,6 +54,26 @@ test "a forecast needs no costs, and risk may fall with age" with scenarios {
   expect_ending(fleets.falling_risk, "--period 1000", ending)
 }
 
+test "constant risk is forecast if older parts were found dead no more often" with scenarios {
+  ending = """
+    Recommendation: run to failure.
+    The model's risk doesn't rise with age, so a new part is no safer.
+    Running to failure costs 0.3113 per unit of age.
+
+    Forecast for a period of 1500
+    Parts in service: 3
+    Policy          Breakdowns  Planned  Spares  Cost
+    Run to failure         1.4      0.0       4  1400
+
+    """
+
+  expect_ending(
+    fleets.only_young_found_dead,
+    "--planned 100 --emergency 1000 --period 1500",
+    ending,
+  )
+}
+
 test "a model that the oldest parts contradict is poor, though most parts are young"
     with scenarios {
   ending = """
@@ -149,6 +169,21 @@ test "with no fit, there's no word of a forecast" with scenarios {
   })
 }
 
+test "there's no fit or forecast if no part was ever seen working" with scenarios {
+  input = "status,age,last_ok\nfound_dead,500,0\nfound_dead,800,0\nrunning,0,\n"
+  report = """
+    3 records: 0 failed, 2 found dead, 1 still running
+
+    No fit: no part was ever seen working at an age above 0.
+
+    """
+
+  with_tool(() => {
+    expect run_command("--planned 100 --emergency 3000 --period 1000", input: input)
+      == CommandResult { stdout: report }
+  })
+}
+
 test "there's no forecast if no part is in service" with scenarios {
   ending = """
     For a recommendation, give --planned and --emergency.
@@ -169,6 +204,19 @@ test "records that can't measure wear get no forecast" with scenarios {
     """
 
   expect_ending(fleets.one_window, "--period 100", ending)
+}
+
+test "a shape above 50 gets advice, but no forecast" with scenarios {
+  ending = """
+    Recommendation: replace at age 937.
+    That costs 0.2152 per unit of age, against 3.003 for running to failure.
+    It saves 92.8%, and 0.1% of parts will still fail first.
+
+    No forecast: these records are too extreme to calculate with.
+
+    """
+
+  expect_ending(fleets.from_a_spreadsheet, "--planned 200 --emergency 3000 --period 1000", ending)
 }
 
 test "a period of over 20 replacement ages gets no forecast" with scenarios {

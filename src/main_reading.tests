@@ -74,3 +74,25 @@ test "ditto marks that hide a record refuse the file" with scenarios {
     }
   })
 }
+
+test "a note is accepted if it has no status, even with a line that looks like a row"
+    with scenarios {
+  input =
+    "status,age,note\nfailed,100,seal\nfailed,200,\"parts used:\nseal,2,stock\"\nrunning,400,\n"
+  with_tool(() => {
+    expect run_command("", input: input)
+      == CommandResult { stdout: saved_report("with_a_long_note") }
+  })
+}
+
+test "last_ok has to be below age, and is only for a part found dead" with scenarios {
+  (rows, message) = each(
+    ("found_dead,1200,1200\n", "line 3: last_ok has to be below age"),
+    ("running,1500,\nremoved,1200,800\n", "line 4: last_ok is only for found_dead"),
+  )
+
+  with_tool(() => {
+    outcome = run_command("", input: "status,age,last_ok\nfailed,900,\n{rows}")
+    expect outcome.exit_code == 1 and outcome.stdout == "" and outcome.stderr.contains(message)
+  })
+}

@@ -110,6 +110,26 @@ test "the report says so if the services are why there's no if" with scenarios {
   expect_ending(fleets.hinting, "--planned 3000 --emergency 7500 --service-every 20000", ending)
 }
 
+test "the services aren't blamed if no schedule would save enough" with scenarios {
+  ending = """
+    Recommendation: run to failure.
+    No schedule would save enough to matter.
+    Running to failure costs 1.97 per unit of age.
+
+    Forecast for a period of 500
+    Parts in service: 2
+    Policy          Breakdowns  Planned  Spares  Cost
+    Run to failure         0.9      0.0       2  1850
+
+    """
+
+  expect_ending(
+    fleets.wearing,
+    "--planned 1950 --emergency 2000 --service-every 250 --period 500",
+    ending,
+  )
+}
+
 test "the forecast is for the service's age" with scenarios {
   ending = """
     Recommendation: replace at age 4000.
