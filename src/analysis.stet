@@ -133,9 +133,9 @@ pub fn analyze(records: [Record], costs: Costs?, service_every: Interval? = none
     }
   }
 
-  // If a Weibull fit was passed over, the stakes are those between it and the constant-risk fit.
+  // If the records hint at wear, the stakes are those between the two fits.
   claim if result.outcome is :fitted(findings) and findings.conclusion is :decided(decision) {
-    if findings.fits.weibull is :fitted(weibull) and not findings.fits.shows_change() {
+    if findings.fits.weibull is :fitted(weibull) and findings.fits.hints_at_wear() {
       any replacement.stakes(wearing, constant, given, interval) returned stakes {
         identical(wearing, weibull.life)
           and identical(constant, findings.fits.constant.life)
@@ -160,7 +160,7 @@ pub fn analyze(records: [Record], costs: Costs?, service_every: Interval? = none
   fleet = Fleet.of(records)
   fits = fitting.fit(fleet) catch reason { return Analysis { fleet, outcome: :unfitted(reason) } }
   curve = observed.curve(fleet)
-  verdict = misfit.judge(fleet, fits.chosen().1.life)
+  verdict = misfit.judge(fleet, fits.chosen_life())
   conclusion = if costs is some(given) {
     conclude(fleet, fits, verdict, given, service_every)
   } else {
@@ -182,17 +182,17 @@ fn conclude(
     return :cannot_tell
   }
 
-  (model, fit) = fits.chosen()
-  advice = replacement.advise(fit.life, costs, service_every)
-  stakes = if model is :constant and fits.weibull is :fitted(weibull) {
-    replacement.stakes(weibull.life, fits.constant.life, costs, service_every)
+  life = fits.chosen_life()
+  advice = replacement.advise(life, costs, service_every)
+  stakes = if fits.hinted_life() is some(wearing) {
+    replacement.stakes(wearing, fits.constant.life, costs, service_every)
   } else {
     none
   }
 
   :decided(Decision {
     advice,
-    run_to_failure_rate: replacement.run_to_failure_rate(fit.life, costs),
+    run_to_failure_rate: replacement.run_to_failure_rate(life, costs),
     cautions: cautions.for_advice(advice, fleet, fits, verdict),
     stakes,
   })

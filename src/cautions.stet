@@ -7,6 +7,11 @@ import ./replacement { Advice }
 pub type Caution = poor_fit | age_not_reached | wear_not_ruled_out
 
 pub fn for_advice(advice: Advice, fleet: Fleet, fits: Fits, verdict: Verdict) -> List<Caution> {
+  // The advice has to be for the model in use.
+  proved require if advice is :run_to_failure(:risk_not_rising) {
+    not (fits.life_in_use().shape > 1.0)
+  }
+
   claim are_due(result, advice, fleet, fits, verdict)
 
   var cautions = List<Caution>()
@@ -16,15 +21,10 @@ pub fn for_advice(advice: Advice, fleet: Fleet, fits: Fits, verdict: Verdict) ->
     cautions.push(:age_not_reached)
   }
 
-  hints_at_wear = match fits.weibull {
-    :fitted(weibull) => weibull.life.shape > 1.0
-    :no_failure_outlived => true
-    :no_later_failures => false
-  }
-
-  if advice is :run_to_failure(:risk_not_rising) and hints_at_wear {
-    cautions.push(:wear_not_ruled_out)
-  }
+  // This goes further than a hint of wear. If no part outlived a failure, risk might rise as
+  // steeply as you like, though there's no Weibull fit to work out an "if" from.
+  may_wear = fits.hinted_life() is not none or fits.weibull is :no_failure_outlived
+  if advice is :run_to_failure(:risk_not_rising) and may_wear { cautions.push(:wear_not_ruled_out) }
 
   cautions
 }

@@ -99,13 +99,39 @@ pub spec fn Fits.life_in_use(self) -> Life {
   if @shows_change() and @weibull is :fitted(weibull) { weibull.life } else { @constant.life }
 }
 
+// For claims: there's a Weibull fit whose risk rises, and it isn't the model in use.
+pub spec fn Fits.hints_at_wear(self) -> Bool {
+  not @shows_change() and @weibull is :fitted(weibull) and weibull.life.shape > 1.0
+}
+
 // Risk is taken to be constant unless the records show otherwise.
-pub fn Fits.chosen(self) -> (Model, Fit) {
-  claim (result.0 == :weibull) == @shows_change()
-  claim identical(result.1.life, @life_in_use())
+pub fn Fits.chosen_model(self) -> Model {
+  claim (result == :weibull) == @shows_change()
 
   match @weibull {
-    :fitted(weibull) if @evidence_for(weibull) > evidence_needed => (:weibull, weibull)
-    else => (:constant, @constant)
+    :fitted(weibull) if @evidence_for(weibull) > evidence_needed => :weibull
+    else => :constant
+  }
+}
+
+pub fn Fits.chosen_life(self) -> Life {
+  claim identical(result, @life_in_use())
+
+  match @weibull {
+    :fitted(weibull) if @chosen_model() is :weibull => weibull.life
+    else => @constant.life
+  }
+}
+
+// Returns the Weibull fit's life, if its risk rises but it was passed over for lack of evidence.
+pub fn Fits.hinted_life(self) -> Life? {
+  claim (result is not none) == @hints_at_wear()
+  claim if result is some(life) {
+    @weibull is :fitted(weibull) and identical(life, weibull.life)
+  }
+
+  match @weibull {
+    :fitted(weibull) if @chosen_model() is :constant and weibull.life.shape > 1.0 => weibull.life
+    else => none
   }
 }

@@ -74,8 +74,8 @@ test "the published Weibull fits are matched" {
 }
 
 test "the Weibull fit is chosen only if it's clearly better" {
-  expect fit(samples.bearings()).chosen().0 == :weibull
-  expect fit(samples.remissions()).chosen().0 == :constant
+  expect fit(samples.bearings()).chosen_model() == :weibull
+  expect fit(samples.remissions()).chosen_model() == :constant
 }
 
 test "luck alone exceeds the evidence that's needed one time in 20" {
@@ -93,7 +93,7 @@ test "evidence that just equals what's needed isn't enough" {
   ] {
     weibull = Fit { life: Life { ..life, shape: 2.0 }, log_likelihood: evidence / 2.0 }
     fits = Fits { constant: Fit { life, log_likelihood: 0.0 }, weibull: :fitted(weibull) }
-    expect fits.evidence_for(weibull) == evidence and fits.chosen().0 == model
+    expect fits.evidence_for(weibull) == evidence and fits.chosen_model() == model
   }
 }
 

@@ -108,10 +108,7 @@ fn work_out(fleet: Fleet, findings: Findings, costs: Costs?, period: Period) -> 
 
   // No forecast is silent about a rising fit that it passed over, and no other speaks of one.
   claim if succeeds {
-    (result.if_wearing is not none)
-      == (not findings.fits.shows_change()
-        and findings.fits.weibull is :fitted(weibull)
-        and weibull.life.shape > 1.0)
+    (result.if_wearing is not none) == findings.fits.hints_at_wear()
   }
 
   claim if succeeds and result.if_wearing is some(:needs(needed)) {
@@ -137,7 +134,7 @@ fn work_out(fleet: Fleet, findings: Findings, costs: Costs?, period: Period) -> 
   if ages.is_empty() { fail NoForecast.none_in_service }
   if findings.fits.weibull is :no_failure_outlived { fail NoForecast.cannot_tell }
 
-  life = findings.fits.chosen().1.life
+  life = findings.fits.chosen_life()
   replace_at = match findings.conclusion {
     :decided(decision) if decision.advice is :replace(schedule) => schedule.age
     else => none
@@ -163,10 +160,7 @@ fn work_out(fleet: Fleet, findings: Findings, costs: Costs?, period: Period) -> 
 }
 
 fn demand_if_wearing(fits: Fits, period: Period, ages: [Age]) -> IfWearing? {
-  :fitted(weibull) = fits.weibull else return none
-  life = weibull.life
-  is_passed_over = fits.chosen().0 is :constant and life.shape > 1.0
-  if not is_passed_over { return none }
+  life = try fits.hinted_life()
   if life.shape > max_shape or is_too_long(period, life, none) { return :beyond_limits }
   :needs(demand.of(life, none, period, ages))
 }

@@ -22,9 +22,9 @@ test "only running parts are in service, and each of them once" (smalls: List<Sm
   records = small_records(smalls) + failed([4.0, 9.0]) + running([3.0]) + removed([2.0, 8.0])
   count = smalls.count(small => small is :survivor(_)) + 1
   :fitted(findings) = analysis.analyze(records, none).outcome else panic("a part has failed")
-  (model, fit) = findings.fits.chosen()
-  is_extreme = fit.life.shape < 0.2 or fit.life.shape > 50.0
-  if is_extreme or fit.life.median() < 0.1 {
+  life = findings.fits.chosen_life()
+  is_extreme = life.shape < 0.2 or life.shape > 50.0
+  if is_extreme or life.median() < 0.1 {
     reason: NoForecast = if is_extreme { :too_extreme } else { :period_too_long }
     expect forecast_for(records, 2.0, none) == :refused(reason)
     return
@@ -32,8 +32,8 @@ test "only running parts are in service, and each of them once" (smalls: List<Sm
 
   found = figures_for(records, 2.0, none)
   expect found.in_service == count and found.scheduled is none
-  if model is :constant {
-    expect found.run_to_failure.demand.breakdowns.is_near(F64(count) * 2.0 / fit.life.mean(), 1e-7)
+  if findings.fits.chosen_model() is :constant {
+    expect found.run_to_failure.demand.breakdowns.is_near(F64(count) * 2.0 / life.mean(), 1e-7)
   }
 }
 

@@ -3,7 +3,7 @@ import ./records { Record, Window }
 import ./samples { Watch, failed, found_dead, life_of, running }
 import ./fitting
 
-fn judge_chosen(fleet: Fleet) -> Verdict { judge(fleet, fitting.fit(fleet).chosen().1.life) }
+fn judge_chosen(fleet: Fleet) -> Verdict { judge(fleet, fitting.fit(fleet).chosen_life()) }
 
 test "a true Weibull life is seldom called poor" {
   watch = each(Watch.all)
@@ -120,7 +120,7 @@ test "fewer than 15 failures aren't judged, however many parts are running" {
 test "any ages at all get a verdict" (records: List<Record>, extra: Window) {
   fleet = Fleet.of(records + List.filled(15, Record.found_dead(extra)))
   fits = fitting.fit(fleet) catch _ { return }
-  expect judge(fleet, fits.chosen().1.life) != :too_few_failures
+  expect judge(fleet, fits.chosen_life()) != :too_few_failures
 }
 
 // The rest is a plain version of the check by bands. It takes the records as they're given, and

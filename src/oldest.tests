@@ -4,7 +4,7 @@ import ./records { Record }
 import ./samples { Watch, failed, found_dead, life_of, running }
 
 fn contradict_their_fit(fleet: Fleet) -> Bool {
-  contradict(fleet, fitting.fit(fleet).chosen().1.life)
+  contradict(fleet, fitting.fit(fleet).chosen_life())
 }
 
 test "the oldest parts hardly ever contradict a true Weibull life" {

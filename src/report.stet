@@ -79,7 +79,7 @@ fn model_choice(fits: Fits) -> Text {
     :no_later_failures => no_weibull("older parts were found dead no more often than younger ones")
     :fitted(weibull) => {
       trend = if weibull.life.shape > 1.0 { "rises" } else { "falls" }
-      choice = match fits.chosen().0 {
+      choice = match fits.chosen_model() {
         :weibull => "Risk {trend} with age, so the Weibull model is used."
         :constant => "The records don't show that risk changes with age, so constant risk is used."
       }
@@ -128,7 +128,7 @@ fn fit_check(findings: Findings) -> Text {
     :too_few_failures => "too few failures to judge, which takes {misfit.failures_needed}."
   }
 
-  life = findings.fits.chosen().1.life
+  life = findings.fits.chosen_life()
   worst = findings.curve.max_by(point => (point.survival - life.survival(point.age)).abs())
     else panic("a failure puts a point on the curve")
 
