@@ -37,136 +37,13 @@ pub fn analyze(records: [Record], costs: Costs?, service_every: Interval? = none
   claim (result.outcome is :unfitted(:no_failures))
     == records.all(record => not record.is_failure())
 
-  // The fits and the observed curve are the ones that were worked out from that whole fleet.
-  claim if result.outcome is :fitted(findings) {
-    any fitting.fit(fleet) returned fits {
-      identical(fleet, result.fleet) and identical(fits, findings.fits)
-    }
-  }
-
-  claim if result.outcome is :fitted(findings) {
-    any observed.curve(fleet) returned curve {
-      identical(fleet, result.fleet) and identical(curve, findings.curve)
-    }
-  }
-
-  // A reason for having no fit is the one that the fitting gave.
-  claim if result.outcome is :unfitted(reason) {
-    any fitting.fit(fleet) failed cause { identical(fleet, result.fleet) and cause == reason }
-  }
-
-  // A fit comes with a decision exactly when costs are given, unless the records can't tell.
-  claim if result.outcome is :fitted(findings) {
-    (findings.conclusion is :no_costs) == (costs is none)
-  }
-
-  claim if result.outcome is :fitted(findings) and costs is some(given) {
-    (findings.conclusion is :cannot_tell)
-      == (findings.fits.weibull is :no_failure_outlived and given.planned < given.emergency)
-  }
-
-  // The fit check, the advice and the cost of running to failure are all for the model in use.
-  claim if result.outcome is :fitted(findings) {
-    any misfit.judge(fleet, life) returned verdict {
-      identical(fleet, result.fleet)
-        and identical(life, findings.fits.life_in_use())
-        and verdict == findings.verdict
-    }
-  }
-
-  claim if result.outcome is :fitted(findings) and findings.conclusion is :decided(decision) {
-    any replacement.advise(life, given, interval) returned advice {
-      identical(life, findings.fits.life_in_use())
-        and costs == given
-        and interval == service_every
-        and identical(advice, decision.advice)
-    }
-  }
-
-  claim if result.outcome is :fitted(findings) and findings.conclusion is :decided(decision) {
-    any replacement.run_to_failure_rate(life, given) returned rate {
-      identical(life, findings.fits.life_in_use())
-        and costs == given
-        and identical(rate, decision.run_to_failure_rate)
-    }
-  }
-
-  // A schedule is recommended only if the Weibull model is the one in use, its risk rises with age,
-  // and a planned replacement is the cheaper kind.
-  claim if result.outcome is :fitted(findings) and findings.conclusion is :decided(decision) {
-    if decision.advice is :replace(_) {
-      findings.fits.shows_change()
-        and findings.fits.weibull is :fitted(weibull)
-        and weibull.life.shape > 1.0
-        and costs is some(given)
-        and given.planned < given.emergency
-    }
-  }
-
-  // If no part outlived a failure, risk might rise as steeply as you like. So unless a planned
-  // replacement is no cheaper, nobody is advised either way.
-  claim if result.outcome is :fitted(findings) and findings.conclusion is :decided(decision) {
-    if decision.advice is :replace(_) | :run_to_failure(_) {
-      fitting.has_outlived_a_failure(result.fleet)
-        or (costs is some(given) and given.planned >= given.emergency)
-    }
-  }
-
-  // The cost that's shown for a schedule is never above the one that's shown for waiting. This
-  // rests on the check in Decision, and keeps that check from being dropped.
-  claim if result.outcome is :fitted(findings) and findings.conclusion is :decided(decision) {
-    if decision.advice is :replace(schedule) { schedule.cost_rate <= decision.run_to_failure_rate }
-  }
-
-  // The advice has just the cautions that it calls for.
-  claim if result.outcome is :fitted(findings) and findings.conclusion is :decided(decision) {
-    cautions.are_due(
-      decision.cautions, decision.advice, result.fleet, findings.fits, findings.verdict,
-    )
-  }
-
-  // Nobody is told, without a caution, to keep parts longer than any has been seen to work.
-  claim if result.outcome is :fitted(findings) and findings.conclusion is :decided(decision) {
-    if decision.advice is :replace(schedule) {
-      decision.cautions.has(:age_not_reached)
-        == records.all(record => record.age_reached() < schedule.age)
-    }
-  }
-
-  // If the records hint at wear, the stakes are those between the two fits.
-  claim if result.outcome is :fitted(findings) and findings.conclusion is :decided(decision) {
-    if findings.fits.weibull is :fitted(weibull) and findings.fits.hints_at_wear() {
-      any replacement.stakes(wearing, constant, given, interval) returned stakes {
-        identical(wearing, weibull.life)
-          and identical(constant, findings.fits.constant.life)
-          and costs == given
-          and interval == service_every
-          and identical(stakes, decision.stakes)
-      }
-    } else {
-      decision.stakes is none
-    }
-  }
-
-  // Even an "if" names an age only from a fit whose risk rises, and the advice is still to wait.
-  claim if result.outcome is :fitted(findings) and findings.conclusion is :decided(decision) {
-    if decision.stakes is not none {
-      findings.fits.weibull is :fitted(weibull)
-        and weibull.life.shape > 1.0
-        and decision.advice is :run_to_failure(_)
-    }
-  }
+  claim result.is_worked_out_from(costs, service_every)
 
   fleet = Fleet.of(records)
   fits = fitting.fit(fleet) catch reason { return Analysis { fleet, outcome: :unfitted(reason) } }
   curve = observed.curve(fleet)
   verdict = misfit.judge(fleet, fits.chosen_life())
-  conclusion = if costs is some(given) {
-    conclude(fleet, fits, verdict, given, service_every)
-  } else {
-    :no_costs
-  }
-
+  conclusion = conclude(fleet, fits, verdict, costs, service_every)
   Analysis { fleet, outcome: :fitted(Findings { fits, curve, verdict, conclusion }) }
 }
 
@@ -174,13 +51,68 @@ fn conclude(
   fleet: Fleet,
   fits: Fits,
   verdict: Verdict,
-  costs: Costs,
+  costs: Costs?,
   service_every: Interval?,
 ) -> Conclusion {
+  proved require fits.constant.life.shape == 1.0
+  proved require (fits.weibull is :no_failure_outlived) == not fitting.has_outlived_a_failure(fleet)
+
+  // A fit comes with a decision exactly when costs are given, unless the records can't tell.
+  spec is_planning_cheaper = costs is some(both) and both.planned < both.emergency
+  claim (result is :no_costs) == (costs is none)
+  claim (result is :cannot_tell) == (fits.weibull is :no_failure_outlived and is_planning_cheaper)
+
+  // If no part outlived a failure, risk might rise as steeply as you like. So unless a planned
+  // replacement is no cheaper, nobody is advised either way.
+  claim if result is :decided(_) {
+    fitting.has_outlived_a_failure(fleet) or not is_planning_cheaper
+  }
+
+  claim if result is :decided(decision) {
+    decide(fleet, fits, verdict, costs, service_every) returned decision
+  }
+
+  given = costs else return :no_costs
+
   // Constant risk is only a stand-in here. If planned work is no cheaper, the risk doesn't matter.
-  if fits.weibull is :no_failure_outlived and costs.planned < costs.emergency {
+  if fits.weibull is :no_failure_outlived and given.planned < given.emergency {
     return :cannot_tell
   }
+
+  :decided(decide(fleet, fits, verdict, given, service_every))
+}
+
+fn decide(
+  fleet: Fleet,
+  fits: Fits,
+  verdict: Verdict,
+  costs: Costs,
+  service_every: Interval?,
+) -> Decision {
+  proved require fits.constant.life.shape == 1.0
+
+  // A schedule is recommended only if the Weibull model is the one in use, its risk rises with age,
+  // and a planned replacement is the cheaper kind.
+  claim if result.advice is :replace(_) {
+    fits.shows_change()
+      and fits.weibull is :fitted(weibull)
+      and weibull.life.shape > 1.0
+      and costs.planned < costs.emergency
+  }
+
+  // The cost that's shown for a schedule is never above the one that's shown for waiting. This
+  // rests on the check in Decision, and keeps that check from being dropped.
+  claim if result.advice is :replace(schedule) { schedule.cost_rate <= result.run_to_failure_rate }
+
+  // Even an "if" names an age only from a fit whose risk rises, and the advice is still to wait.
+  claim if result.stakes is not none {
+    fits.hints_at_wear() and result.advice is :run_to_failure(_)
+  }
+
+  // The advice has just the cautions that it calls for.
+  claim cautions.are_due(result.cautions, result.advice, fleet, fits, verdict)
+
+  claim result.is_worked_out_from(fits, costs, service_every)
 
   life = fits.chosen_life()
   advice = replacement.advise(life, costs, service_every)
@@ -190,10 +122,39 @@ fn conclude(
     none
   }
 
-  :decided(Decision {
+  Decision {
     advice,
     run_to_failure_rate: replacement.run_to_failure_rate(life, costs),
     cautions: cautions.for_advice(advice, fleet, fits, verdict),
     stakes,
-  })
+  }
+}
+
+// The rest is for the claims about what's passed where.
+
+// Every finding comes from the whole fleet, and the fit check is for the model in use.
+spec fn Analysis.is_worked_out_from(self, costs: Costs?, service_every: Interval?) -> Bool {
+  match @outcome {
+    :unfitted(reason) => fitting.fit(@fleet) failed reason
+    :fitted(Findings { fits, curve, verdict, conclusion }) => fitting.fit(@fleet) returned fits
+      and observed.curve(@fleet) returned curve
+      and misfit.judge(@fleet, fits.life_in_use()) returned verdict
+      and conclude(@fleet, fits, verdict, costs, service_every) returned conclusion
+  }
+}
+
+// The advice and the cost of running to failure are for the model in use. If the records hint at
+// wear, the stakes are those between the two fits.
+spec fn Decision.is_worked_out_from(
+  self,
+  fits: Fits,
+  costs: Costs,
+  service_every: Interval?,
+) -> Bool {
+  Decision { advice, run_to_failure_rate, stakes, .. } = self
+  replacement.advise(fits.life_in_use(), costs, service_every) returned advice
+    and replacement.run_to_failure_rate(fits.life_in_use(), costs) returned run_to_failure_rate
+    and if fits.hints_at_wear() and fits.weibull is :fitted(weibull) {
+      replacement.stakes(weibull.life, fits.constant.life, costs, service_every) returned stakes
+    }
 }
