@@ -1,10 +1,12 @@
 // Everything that the report says, worked out from the records.
+import ./betting { Stakes }
 import ./cautions { Caution }
 import ./fitting { Fits, NoFit }
 import ./misfit { Verdict }
 import ./observed { Point }
+import ./pricing { Costs }
 import ./records { Fleet, Record }
-import ./replacement { Advice, Costs, Stakes }
+import ./replacement { Advice }
 import ./services { Interval }
 
 // A schedule's cost, its saving and the cost of waiting come from three formulas. This checks them
@@ -117,14 +119,14 @@ fn decide(
   life = fits.chosen_life()
   advice = replacement.advise(life, costs, service_every)
   stakes = if fits.hinted_life() is some(wearing) {
-    replacement.stakes(wearing, fits.constant.life, costs, service_every)
+    betting.stakes(wearing, fits.constant.life, costs, service_every)
   } else {
     none
   }
 
   Decision {
     advice,
-    run_to_failure_rate: replacement.run_to_failure_rate(life, costs),
+    run_to_failure_rate: pricing.run_to_failure_rate(life, costs),
     cautions: cautions.for_advice(advice, fleet, fits, verdict),
     stakes,
   }
@@ -153,8 +155,8 @@ spec fn Decision.is_worked_out_from(
 ) -> Bool {
   Decision { advice, run_to_failure_rate, stakes, .. } = self
   replacement.advise(fits.life_in_use(), costs, service_every) returned advice
-    and replacement.run_to_failure_rate(fits.life_in_use(), costs) returned run_to_failure_rate
+    and pricing.run_to_failure_rate(fits.life_in_use(), costs) returned run_to_failure_rate
     and if fits.hints_at_wear() and fits.weibull is :fitted(weibull) {
-      replacement.stakes(weibull.life, fits.constant.life, costs, service_every) returned stakes
+      betting.stakes(weibull.life, fits.constant.life, costs, service_every) returned stakes
     }
 }

@@ -1,5 +1,5 @@
+import ./pricing { Schedule }
 import ./records { Record }
-import ./replacement { Schedule }
 import ./samples { failed, found_dead, removed, running }
 
 fn is_untried(age: F64, others: [Record]) -> Bool {

@@ -3,9 +3,9 @@ import ./analysis { Analysis, Findings }
 import ./demand { Demand }
 import ./figures
 import ./fitting { Fits }
+import ./pricing { Costs }
 import ./records { Age, Fleet, Record }
 import ./renewal
-import ./replacement { Costs }
 import ./weibull { Life }
 
 const min_shape = 0.2

@@ -1,5 +1,6 @@
 import ./fitting { Fits }
 import ./likelihood { Fit }
+import ./pricing { Costs }
 import ./records { Record }
 import ./samples {
   Small, failed, found_dead, life_of, removed, running, small_records, usual_costs,

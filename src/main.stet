@@ -6,8 +6,8 @@ import csv
 import io
 import ./analysis
 import ./forecast { Period }
+import ./pricing { Cost, Costs }
 import ./reading
-import ./replacement { Cost, Costs }
 import ./report
 import ./services { Interval }
 

@@ -1,6 +1,7 @@
 // Words the results for a maintenance planner.
 import unicode
 import ./analysis { Analysis, Conclusion, Decision, Findings }
+import ./betting { Stakes }
 import ./cautions { Caution }
 import ./figures { estimate, percent }
 import ./fitting { Fits, Model, NoFit }
@@ -9,7 +10,7 @@ import ./likelihood { Fit }
 import ./misfit
 import ./observed { Point }
 import ./records { Fleet }
-import ./replacement { Reason, Stakes }
+import ./replacement { Reason }
 
 const max_survival_rows = 10
 

@@ -1,7 +1,8 @@
 import ./demand { Demand }
 import ./forecast { Period, Scheduled }
+import ./pricing { Costs }
 import ./records { Record }
-import ./replacement { Costs }
+import ./replacement
 import ./samples { Small, failed, found_dead, removed, running, small_records, usual_costs }
 
 const equal_costs = Costs { planned: 5.0, emergency: 5.0 }
@@ -119,6 +120,7 @@ test "each kind of advice is worded" {
 test "falling risk gets no schedule, however dear a breakdown is" {
   text =
     report_on(failed([1.0, 2.0, 30.0, 900.0, 50_000.0]), Costs { planned: 1.0, emergency: 1e9 })
+
   expect text.contains("run to failure.\nThe model's risk doesn't rise with age")
   expect not text.contains("Caution")
 }

@@ -1,7 +1,7 @@
 // Records, lives and costs for the tests of several modules.
 import random
+import ./pricing { Costs }
 import ./records { Age, FailureAge, Fleet, Record, Window }
-import ./replacement { Costs }
 import ./weibull { Life }
 
 pub const usual_costs = Costs { planned: 1.0, emergency: 5.0 }
