@@ -1,7 +1,7 @@
 // Searches for the replacement age that costs least, and rounds it.
 import ./figures
 import ./libm { failure_chances }
-import ./pricing { Costs, Schedule }
+import ./pricing { Costs, Cycle, Schedule }
 import ./roots
 import ./weibull { Life }
 
@@ -17,14 +17,7 @@ pub fn gain_from_waiting(shape: F64, costs: Costs, hazard: F64) -> F64 {
 // Returns the roundest schedule that's about as cheap as the best. It's priced as it will be shown,
 // since a steep life can have most of its failures within a rounding of the best age.
 pub fn best_schedule(life: Life, costs: Costs) -> Schedule? {
-  claim if result is some(schedule) {
-    last pricing.price(priced_life, given, age, log_hazard) returned priced
-      and identical(priced_life, life)
-      and given == costs
-      and identical(age, schedule.age)
-      and identical(log_hazard, life.log_hazard(age))
-      and identical(priced, schedule)
-  }
+  claim if result is some(schedule) { schedule.is_priced_for(life, costs) }
 
   log_hazard = try roots.find_zero(
     F64.smallest_normal().ln(),
@@ -33,14 +26,18 @@ pub fn best_schedule(life: Life, costs: Costs) -> Schedule? {
     log_hazard => { gain_from_waiting(life.shape, costs, log_hazard.exp()) },
   )
 
-  best = pricing.price(life, costs, life.age_at(log_hazard.exp()), log_hazard)
-  if not (F64.smallest_normal() <= best.age <= F64.max_value()) { return none }
+  best_age = life.age_at(log_hazard.exp())
+  if not (F64.smallest_normal() <= best_age <= F64.max_value()) { return none }
+
+  // This goes by the hazard, since for a steep life even the nearest float to the best age may cost
+  // much more.
+  best = Cycle.of(life, costs, log_hazard)
 
   // This keeps the error in the best age's last digits on the early side.
-  latest = best.age * (1.0 - 1e-12)
+  latest = best_age * (1.0 - 1e-12)
   for digit_count in 3..=17 {
     age = figures.rounded(latest, digit_count, :down)
-    schedule = pricing.price(life, costs, age, life.log_hazard(age))
+    schedule = pricing.price(life, costs, age)
     if schedule.relative_cost <= best.relative_cost * rounding_allowance { return schedule }
   }
 

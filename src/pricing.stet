@@ -6,7 +6,7 @@ import ./libm { failure_chances }
 import ./weibull { Life }
 
 // A smaller saving than this counts as a tie, which isn't worth keeping a schedule for.
-pub const min_saving = 0.001
+const min_saving = 0.001
 
 // A schedule can't save more than the share of parts that reach its age. After this much hazard,
 // that's far below `min_saving`.
@@ -51,15 +51,51 @@ pub fn service_share(shape: F64, hazard: F64) -> F64 {
   total * (-hazard).exp()
 }
 
-pub fn price(life: Life, costs: Costs, age: F64, log_hazard: F64) -> Schedule {
+// One part's time under a schedule, from new until it's replaced. No figure here has a unit, so the
+// decision is the same in any units.
+pub data Cycle {
+  failure_share: F64,
+  cost_share: F64,     // its mean cost, as a share of a breakdown's
+  service_share: F64,  // its mean length, as a share of the replacement age
+  relative_cost: F64,
+}
+
+// The replacement age is given by the logarithm of the hazard that has built up by then.
+pub fn Cycle.of(life: Life, costs: Costs, log_hazard: F64) -> Cycle {
   hazard = log_hazard.exp()
   failure_share = failure_chances([hazard])[0]
   planned_share = costs.planned / costs.emergency
   cost_share = planned_share + (1.0 - planned_share) * failure_share
   service = service_share(life.shape, hazard)
-  cost_rate = (costs.emergency.ln() + cost_share.ln() - age.ln() - service.ln()).exp()
-
-  // Both ratios have no unit, so the decision is the same in any units.
   service_per_mean = (log_hazard / life.shape).exp() * service / life.mean_per_scale()
-  Schedule { age, cost_rate, relative_cost: cost_share / service_per_mean, failure_share }
+  relative_cost = cost_share / service_per_mean
+  Cycle { failure_share, cost_share, service_share: service, relative_cost }
+}
+
+pub fn price(life: Life, costs: Costs, age: F64) -> Schedule {
+  // Its figures come from the hazard at that very age.
+  claim identical(result.age, age)
+  claim before Cycle.of(given_life, given_costs, log_hazard) {
+    identical(given_life, life)
+      and given_costs == costs
+      and identical(log_hazard, life.log_hazard(age))
+  }
+
+  cycle = Cycle.of(life, costs, life.log_hazard(age))
+  log_cost = costs.emergency.ln() + cycle.cost_share.ln()
+  Schedule {
+    age,
+    cost_rate: (log_cost - age.ln() - cycle.service_share.ln()).exp(),
+    relative_cost: cycle.relative_cost,
+    failure_share: cycle.failure_share,
+  }
+}
+
+// For claims: the schedule's figures were worked out for its own age, this life and these costs.
+pub spec fn Schedule.is_priced_for(self, life: Life, costs: Costs) -> Bool {
+  last price(given_life, given_costs, age) returned schedule
+    and identical(given_life, life)
+    and given_costs == costs
+    and identical(age, @age)
+    and identical(schedule, self)
 }

@@ -13,13 +13,7 @@ fn schedule_at(life: Life, costs: Costs, service: F64?) -> Schedule? {
   claim if result is some(schedule) {
     service is some(service_age)
       and identical(service_age, schedule.age)
-      and any pricing.price(priced_life, given, age, log_hazard) returned priced {
-        identical(priced_life, life)
-          and given == costs
-          and identical(age, schedule.age)
-          and identical(log_hazard, life.log_hazard(age))
-          and identical(priced, schedule)
-      }
+      and schedule.is_priced_for(life, costs)
   }
 
   // It's kept just if it saves 0.1%.
@@ -32,7 +26,7 @@ fn schedule_at(life: Life, costs: Costs, service: F64?) -> Schedule? {
   // So late an age can't save enough, and pricing it might overflow.
   if life.hazard(age) > pricing.max_hazard { return none }
 
-  schedule = pricing.price(life, costs, age, life.log_hazard(age))
+  schedule = pricing.price(life, costs, age)
   if schedule.saves_enough() { schedule } else { none }
 }
 
