@@ -9,9 +9,14 @@ import ./weibull { Life }
 const rounding_allowance = 1.0001
 
 // Positive while replacing later would be cheaper. If risk rises with age, this only falls.
-pub fn gain_from_waiting(shape: F64, costs: Costs, hazard: F64) -> F64 {
+fn gain_from_waiting(shape: F64, costs: Costs, hazard: F64) -> F64 {
   wear = shape * hazard * pricing.service_share(shape, hazard) - failure_chances([hazard])[0]
   costs.planned / (costs.emergency - costs.planned) - wear
+}
+
+// Whether so few parts would reach the best age that no schedule could save enough.
+pub fn is_best_too_late(life: Life, costs: Costs) -> Bool {
+  gain_from_waiting(life.shape, costs, pricing.max_hazard) >= 0.0
 }
 
 // Returns the roundest schedule that's about as cheap as the best. It's priced as it will be shown,

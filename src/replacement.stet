@@ -24,62 +24,60 @@ pub fn advise(life: Life, costs: Costs, service_every: Interval? = none) -> Advi
   claim (result is :run_to_failure(:planned_not_cheaper))
     == (life.shape > 1.0 and costs.planned >= costs.emergency)
 
-  // Without services, the schedule is the one that the search found, and one that saves 0.1% is
-  // never passed over.
-  claim if service_every is none and result is :replace(schedule) {
-    any age_search.best_schedule(searched, given) returned some(best) {
-      identical(searched, life) and given == costs and identical(best, schedule)
-    }
+  // Services only move a schedule that would be advised without them, or else take it away.
+  claim any advise_without_services(given_life, given_costs) returned advice {
+    identical(given_life, life)
+      and given_costs == costs
+      and if advice is :replace(best) and service_every is some(interval) {
+        is_moved_to_service(result, life, costs, best.age, interval)
+      } else {
+        identical(result, advice) and service_choice.choose never called
+      }
+  }
+
+  advice = advise_without_services(life, costs)
+  (:replace(best), some(interval)) = (advice, service_every) else return advice
+  match service_choice.choose(life, costs, best.age, interval) {
+    some(schedule) => :replace(schedule)
+    none => :run_to_failure(:no_service_saves)
+  }
+}
+
+// For claims: the advice is the service that was chosen, and blames the services if none was.
+spec fn is_moved_to_service(
+  advice: Advice,
+  life: Life,
+  costs: Costs,
+  best_age: F64,
+  interval: Interval,
+) -> Bool {
+  match advice {
+    :replace(schedule) =>
+      service_choice.choose(life, costs, best_age, interval) returned some(schedule)
+    :run_to_failure(:no_service_saves) =>
+      service_choice.choose(life, costs, best_age, interval) returned none
+    else => false
+  }
+}
+
+fn advise_without_services(life: Life, costs: Costs) -> Advice {
+  // A schedule is the one that the search found, and it's advised just if it saves 0.1%.
+  claim if result is :replace(schedule) {
+    age_search.best_schedule(life, costs) returned some(schedule)
   }
 
   claim every age_search.best_schedule returned found {
-    if service_every is none and found is some(best) and best.relative_cost <= 0.999 {
-      result is :replace(_)
-    }
+    (result is :replace(_)) == (found is some(best) and best.relative_cost <= 0.999)
   }
-
-  claim if service_every is none { service_choice.advise_at_service never called }
-
-  // With services, the schedule is the one that would be advised without them, moved to a service.
-  claim if service_every is some(interval) and result is :replace(_) {
-    any age_search.best_schedule(searched, given) returned some(best) {
-      identical(searched, life)
-        and given == costs
-        and best.relative_cost <= 0.999
-        and any service_choice.advise_at_service(
-          moved_life, moved_costs, age, length,
-        ) returned advice {
-          identical(moved_life, life)
-            and moved_costs == costs
-            and identical(age, best.age)
-            and length == interval
-            and identical(advice, result)
-        }
-    }
-  }
-
-  claim after age_search.best_schedule(_, _) returned some(best) {
-    if service_every is not none and best.relative_cost <= 0.999 {
-      any service_choice.advise_at_service returned advice { identical(advice, result) }
-    }
-  }
-
-  // The services are blamed just when they take away a schedule that would have been advised.
-  claim (result is :run_to_failure(:no_service_saves))
-    == (result is not :replace(_)
-      and any age_search.best_schedule returned some(best) { best.relative_cost <= 0.999 })
 
   claim if result is :out_of_range { age_search.best_schedule returned none }
+  claim result is not :run_to_failure(:no_service_saves)
 
   is_rising = life.shape > 1.0
   if not is_rising { return :run_to_failure(:risk_not_rising) }
   if costs.planned >= costs.emergency { return :run_to_failure(:planned_not_cheaper) }
-  if age_search.gain_from_waiting(life.shape, costs, pricing.max_hazard) >= 0.0 {
-    return :run_to_failure(:saving_too_small)
-  }
+  if age_search.is_best_too_late(life, costs) { return :run_to_failure(:saving_too_small) }
 
   best = age_search.best_schedule(life, costs) else return :out_of_range
-  if not best.saves_enough() { return :run_to_failure(:saving_too_small) }
-  interval = service_every else return :replace(best)
-  service_choice.advise_at_service(life, costs, best.age, interval)
+  if best.saves_enough() { :replace(best) } else { :run_to_failure(:saving_too_small) }
 }

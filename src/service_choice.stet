@@ -1,6 +1,5 @@
 // Chooses between the two routine services around the best replacement age.
 import ./pricing { Costs, Schedule }
-import ./replacement { Advice }
 import ./services { Interval }
 import ./weibull { Life }
 
@@ -30,12 +29,13 @@ fn schedule_at(life: Life, costs: Costs, service: F64?) -> Schedule? {
   if schedule.saves_enough() { schedule } else { none }
 }
 
-// Moves a schedule to one of the two routine services around its age, if it still saves there.
-pub fn advise_at_service(life: Life, costs: Costs, best_age: F64, interval: Interval) -> Advice {
+// Returns the schedule at one of the two services around the best age, or none if neither saves.
+pub fn choose(life: Life, costs: Costs, best_age: F64, interval: Interval) -> Schedule? {
+  claim if result is some(schedule) { schedule.relative_cost <= 0.999 }
   claim before services.around(age, length) { identical(age, best_age) and length == interval }
   claim before schedule_at(tried_life, given, _) { identical(tried_life, life) and given == costs }
 
-  // Both services are tried, and the advice follows from what they gave.
+  // Both services are tried, and the choice follows from what they gave.
   claim any services.around returned neighbors {
     any schedule_at(_, _, earlier_age) returned earlier {
       any schedule_at(_, _, later_age) returned later {
@@ -50,21 +50,18 @@ pub fn advise_at_service(life: Life, costs: Costs, best_age: F64, interval: Inte
   match (schedule_at(life, costs, neighbors.earlier), schedule_at(life, costs, neighbors.later)) {
     (some(earlier), some(later)) => {
       extra_saving = earlier.relative_cost - later.relative_cost
-      :replace(if extra_saving >= min_extra_saving { later } else { earlier })
+      if extra_saving >= min_extra_saving { later } else { earlier }
     }
-    (some(only), none) | (none, some(only)) => :replace(only)
-    (none, none) => :run_to_failure(:no_service_saves)
+    (some(only), none) | (none, some(only)) => only
+    (none, none) => none
   }
 }
 
 // For claims: a schedule is denied only if neither remains, and the later has to earn its place.
-spec fn is_choice_between(advice: Advice, earlier: Schedule?, later: Schedule?) -> Bool {
+spec fn is_choice_between(chosen: Schedule?, earlier: Schedule?, later: Schedule?) -> Bool {
   is_later_better = earlier is some(first)
     and later is some(second)
     and first.relative_cost - second.relative_cost >= 0.001
 
-  match if earlier is none or is_later_better { later } else { earlier } {
-    some(chosen) => advice is :replace(schedule) and identical(schedule, chosen)
-    none => advice is :run_to_failure(:no_service_saves)
-  }
+  identical(chosen, if earlier is none or is_later_better { later } else { earlier })
 }
