@@ -1,7 +1,8 @@
-// Everything that the report says, worked out from the records.
+// Works out the fits, the observed curve, the fit check and the advice from the records.
 import ./betting { Stakes }
 import ./cautions { Caution }
 import ./fitting { Fits, NoFit }
+import ./gap { Gap }
 import ./misfit { Verdict }
 import ./observed { Point }
 import ./pricing { Costs }
@@ -23,8 +24,14 @@ pub type Conclusion =
   | no_costs
   | cannot_tell  // A schedule might pay, but the records can't measure how risk changes with age.
 
-// The verdict and any decision are for the chosen fit.
-pub data Findings { fits: Fits, curve: List<Point>, verdict: Verdict, conclusion: Conclusion }
+// The verdict, the gap and any decision are for the chosen fit.
+pub data Findings {
+  fits: Fits,
+  curve: List<Point>,
+  verdict: Verdict,
+  widest_gap: Gap,
+  conclusion: Conclusion,
+}
 
 pub type Outcome = fitted(Findings) | unfitted(NoFit)
 pub data Analysis { fleet: Fleet, outcome: Outcome }
@@ -45,8 +52,9 @@ pub fn analyze(records: [Record], costs: Costs?, service_every: Interval? = none
   fits = fitting.fit(fleet) catch reason { return Analysis { fleet, outcome: :unfitted(reason) } }
   curve = observed.curve(fleet)
   verdict = misfit.judge(fleet, fits.chosen_life())
+  widest_gap = gap.widest(curve, fits.chosen_life())
   conclusion = conclude(fleet, fits, verdict, costs, service_every)
-  Analysis { fleet, outcome: :fitted(Findings { fits, curve, verdict, conclusion }) }
+  Analysis { fleet, outcome: :fitted(Findings { fits, curve, verdict, widest_gap, conclusion }) }
 }
 
 fn conclude(
@@ -138,9 +146,12 @@ fn decide(
 spec fn Analysis.is_worked_out_from(self, costs: Costs?, service_every: Interval?) -> Bool {
   match @outcome {
     :unfitted(reason) => fitting.fit(@fleet) failed reason
-    :fitted(Findings { fits, curve, verdict, conclusion }) => fitting.fit(@fleet) returned fits
+    :fitted(Findings { fits, curve, verdict, widest_gap, conclusion }) => fitting.fit(
+      @fleet
+    ) returned fits
       and observed.curve(@fleet) returned curve
       and misfit.judge(@fleet, fits.life_in_use()) returned verdict
+      and gap.widest(curve, fits.life_in_use()) returned widest_gap
       and conclude(@fleet, fits, verdict, costs, service_every) returned conclusion
   }
 }

@@ -1,4 +1,5 @@
 import ./fitting { Fits }
+import ./gap { Gap }
 import ./likelihood { Fit }
 import ./pricing { Costs }
 import ./records { Record }
@@ -78,7 +79,8 @@ test "shapes from 0.2 to 50 get a forecast" {
     weibull: :fitted(Fit { life: life_of(shape, 100.0), log_likelihood: 0.0 }),
   }
 
-  findings = Findings { fits, curve: [], verdict: :consistent, conclusion: :no_costs }
+  widest_gap = Gap { age: 90.0, observed: 1.0, fitted: 1.0, is_before_drop: false }
+  findings = Findings { fits, curve: [], verdict: :consistent, widest_gap, conclusion: :no_costs }
   found = of(Analysis { fleet: Fleet.of(running([90.0])), outcome: :fitted(findings) }, none, 20.0)
   expect if is_given { found is some(:given(_)) } else { found == :refused(:too_extreme) }
 }

@@ -129,16 +129,10 @@ fn fit_check(findings: Findings) -> Text {
     :too_few_failures => "too few failures to judge, which takes {misfit.failures_needed}."
   }
 
-  life = findings.fits.chosen_life()
-  worst = findings.curve.max_by(point => (point.survival - life.survival(point.age)).abs())
-    else panic("a failure puts a point on the curve")
-
-  shares = "{percent(worst.survival)} observed, {percent(life.survival(worst.age))} fitted"
-  is_before_drop =
-    findings.curve.any(point => { point.age == worst.age and point.survival < worst.survival })
-
-  place = if is_before_drop { "just before" } else { "at" }
-  "Fit check: {verdict}\nThe widest gap is {place} age {worst.age}: {shares}.\n"
+  gap = findings.widest_gap
+  place = if gap.is_before_drop { "just before" } else { "at" }
+  shares = "{percent(gap.observed)} observed, {percent(gap.fitted)} fitted"
+  "Fit check: {verdict}\nThe widest gap is {place} age {gap.age}: {shares}.\n"
 }
 
 table explanation(reason: Reason) -> Str {
