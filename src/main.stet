@@ -6,6 +6,7 @@ import csv
 import io
 import ./analysis
 import ./forecast { Period }
+import ./forecast_report
 import ./pricing { Cost, Costs }
 import ./reading
 import ./report
@@ -66,16 +67,16 @@ fn main() -> u8 {
       and any cli.read<Options>(_, _, _, _, _) returned options { options.period == period }
   }
 
-  claim before report.forecast_section(shown) {
+  claim before forecast_report.render(shown) {
     last forecast.of returned some(found) and identical(found, shown)
   }
 
-  claim after forecast.of(_, _, _) returned some(_) { report.forecast_section called }
+  claim after forecast.of(_, _, _) returned some(_) { forecast_report.render called }
 
   // The period reaches neither the analysis nor its report, so a forecast only adds to the end.
   claim if result == 0 and cli.read<Options> never failed {
     last report.render returned text
-      and if last report.forecast_section returned section {
+      and if last forecast_report.render returned section {
         io.printed() == text.bytes + section.bytes
       } else {
         io.printed() == text.bytes
@@ -95,7 +96,7 @@ fn main() -> u8 {
   var output = report.render(analyzed)
   if options.period is some(period)
       and forecast.of(analyzed, options.costs(), period) is some(next) {
-    output += report.forecast_section(next)
+    output += forecast_report.render(next)
   }
 
   io.write_stdout(output) catch e {

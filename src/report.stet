@@ -1,11 +1,10 @@
-// Words the results for a maintenance planner.
+// Words an analysis for a maintenance planner. Its tables are read off the fits and the curve.
 import unicode
 import ./analysis { Analysis, Conclusion, Decision, Findings }
 import ./betting { Stakes }
 import ./cautions { Caution }
 import ./figures { estimate, percent }
 import ./fitting { Fits, Model, NoFit }
-import ./forecast { Estimate, Figures, Forecast, IfWearing, NoForecast }
 import ./likelihood { Fit }
 import ./misfit
 import ./observed { Point }
@@ -163,7 +162,7 @@ fn advice_lines(decision: Decision) -> List<Text> {
   }
 }
 
-table doubt(caution: Caution) -> Str {
+pub table doubt(caution: Caution) -> Str {
   :poor_fit           => "this rests on a model that fits the records poorly"
   :age_not_reached    => "no part has been seen working at that age"
   :wear_not_ruled_out => "wear isn't ruled out, so run this again as more records come in"
@@ -197,74 +196,4 @@ fn recommendation(conclusion: Conclusion) -> Text {
   }
 
   lines.join("\n") + "\n"
-}
-
-// The section that follows the rest of the report, with the blank line before it.
-pub fn forecast_section(next: Forecast) -> Text {
-  match next {
-    :given(shown) => "\n" + forecast_text(shown)
-    :refused(reason) => "\nNo forecast: {obstacle(reason)}.\n"
-  }
-}
-
-table obstacle(reason: NoForecast) -> Str {
-  :none_in_service => "no part is in service"
-  :cannot_tell     => "these records can't measure how risk changes with age"
-  :too_extreme     => "these records are too extreme to calculate with"
-  :period_too_long => "try a shorter period"
-}
-
-fn forecast_text(shown: Figures) -> Text {
-  var text = "Forecast for a period of {shown.period}\n"
-  text.add("Parts in service: {shown.in_service.with_commas()}\n")
-  text.add(forecast_table(shown))
-  if shown.scheduled is some(scheduled) {
-    text.add("Parts due now: {scheduled.due_now.with_commas()}\n")
-    if scheduled.estimate.cost is some(cost)
-        and shown.run_to_failure.cost is some(waiting)
-        and cost > waiting {
-      text.add("The schedule costs more in this period, but less in the long run.\n")
-    }
-  }
-
-  if shown.is_poor_fit { text.add("Caution: {doubt(:poor_fit)}.\n") }
-  if shown.if_wearing is some(wearing) { text.add(wear_line(wearing)) }
-  text
-}
-
-fn wear_line(wearing: IfWearing) -> Text {
-  match wearing {
-    :needs(demand) => {
-      needs = "Breakdowns would be {tenths(demand.breakdowns)} and Spares {demand.spares}"
-      "If the Weibull fit is right, {needs}.\n"
-    }
-    :beyond_limits => "Caution: wear isn't ruled out, so Spares may be too low.\n"
-  }
-}
-
-fn tenths(count: F64) -> Text { count.round_to(1).to_fixed(1) }
-
-fn forecast_table(shown: Figures) -> Text {
-  var header: List<Text> = ["Policy", "Breakdowns", "Planned", "Spares"]
-  if shown.run_to_failure.cost is not none { header.push("Cost") }
-
-  var rows: List<List<Text>> = [header, policy_row("Run to failure", shown.run_to_failure)]
-  if shown.scheduled is some(scheduled) {
-    rows.push(policy_row("Replace at {scheduled.age}", scheduled.estimate))
-  }
-
-  unicode.format_table(rows, [:left, :right, :right, :right, :right])
-}
-
-fn policy_row(policy: Str, expected: Estimate) -> List<Text> {
-  demand = expected.demand
-  var row: List<Text> = [
-    policy,
-    tenths(demand.breakdowns),
-    tenths(demand.planned),
-    "{demand.spares}",
-  ]
-
-  if expected.cost is some(cost) { row.push("{cost}") }
-  row
 }
