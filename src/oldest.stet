@@ -9,7 +9,7 @@ import ./records { Fleet }
 import ./weibull { Life }
 
 // Luck alone exceeds this at about one cut in 10,000, by chi-squared with one degree of freedom. It
-// has to be that rare, since misfit's bands may already fail a right life one time in 20.
+// has to be that rare, since bands.stet may already fail a right life one time in 20.
 const evidence_needed = 15.136705226623606
 
 // A failure came between these two hazards, which are equal if its age is known.

@@ -1,12 +1,12 @@
 // Words an analysis for a maintenance planner. Its tables are read off the fits and the curve.
 import unicode
 import ./analysis { Analysis, Conclusion, Decision, Findings }
+import ./bands
 import ./betting { Stakes }
 import ./cautions { Caution }
 import ./figures { estimate, percent }
 import ./fitting { Fits, Model, NoFit }
 import ./likelihood { Fit }
-import ./misfit
 import ./observed { Point }
 import ./records { Fleet }
 import ./replacement { Reason }
@@ -125,7 +125,7 @@ fn fit_check(findings: Findings) -> Text {
   verdict: Text = match findings.verdict {
     :consistent => "passed. The records differ from the model no more than luck would explain."
     :poor => "POOR. The records differ from the model more than luck would explain."
-    :too_few_failures => "too few failures to judge, which takes {misfit.failures_needed}."
+    :too_few_failures => "too few failures to judge, which takes {bands.failures_needed}."
   }
 
   gap = findings.widest_gap
