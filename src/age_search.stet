@@ -1,5 +1,6 @@
 // Searches for the replacement age that costs least, and rounds it.
 import ./figures
+import ./floats { is_in_range }
 import ./libm { failure_chances }
 import ./pricing { Costs, Cycle, Schedule }
 import ./roots
@@ -32,7 +33,7 @@ pub fn best_schedule(life: Life, costs: Costs) -> Schedule? {
   )
 
   best_age = life.age_at(log_hazard.exp())
-  if not (F64.smallest_normal() <= best_age <= F64.max_value()) { return none }
+  if not is_in_range(best_age) { return none }
 
   // This goes by the hazard, since for a steep life even the nearest float to the best age may cost
   // much more.

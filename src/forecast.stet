@@ -3,6 +3,7 @@ import ./analysis { Analysis, Findings }
 import ./demand { Demand }
 import ./figures
 import ./fitting { Fits }
+import ./floats { Positive, is_in_range }
 import ./pricing { Costs }
 import ./records { Age, Fleet, Record }
 import ./renewal
@@ -14,7 +15,7 @@ const max_shape = 50.0
 // How many median lives, or replacement ages, may fit in the period.
 const max_lives = 20.0
 
-pub type Period = F64 where 0.0 < it <= F64.max_value(), "has to be a number above 0"
+pub type Period = Positive
 
 pub type NoForecast = none_in_service | cannot_tell | too_extreme | period_too_long
 
@@ -196,6 +197,3 @@ fn priced(demand: Demand, costs: Costs?) -> Estimate {
   if not rounded.is_finite() { fail NoForecast.too_extreme }
   Estimate { demand, cost: rounded }
 }
-
-// Whether a float holds all of this positive number's digits.
-fn is_in_range(number: F64) -> Bool { F64.smallest_normal() <= number <= F64.max_value() }

@@ -2,6 +2,7 @@
 //
 // Under a schedule, a part is replaced when it fails or reaches the age, whichever is first. Over
 // many parts, its cost rate is the mean cost of a replacement divided by the mean time in service.
+import ./floats { Positive }
 import ./libm { failure_chances }
 import ./weibull { Life }
 
@@ -12,7 +13,7 @@ const min_saving = 0.001
 // that's far below `min_saving`.
 pub const max_hazard = 10.0
 
-pub type Cost = F64 where 0.0 < it <= F64.max_value(), "has to be a number above 0"
+pub type Cost = Positive
 
 // Each is the whole cost of one replacement.
 pub data Costs { planned: Cost, emergency: Cost }

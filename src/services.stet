@@ -3,8 +3,9 @@
 // Decimals count as they're written, but as floats 3 * 1.2 is less than 3.6. So this counts in
 // whole numbers of the last decimal place, which may have hundreds of digits.
 import big { Integer }
+import ./floats { Positive }
 
-pub type Interval = F64 where 0.0 < it <= F64.max_value(), "has to be a number above 0"
+pub type Interval = Positive
 
 // The ages of the last service at or before some age, and of the first at or after it.
 pub data Neighbors {

@@ -3,6 +3,7 @@
 // A *hazard* here is the risk that has built up by some age. The chance of surviving that long is
 // e^-hazard, and the hazard is proportional to age^shape.
 import math
+import ./floats { is_in_range }
 import ./libm { Libm }
 
 // The curve is pinned at an age from the records, and not by the usual scale, which can overflow.
@@ -11,7 +12,7 @@ pub data Life { shape: F64, anchor_age: F64, log_anchor_hazard: F64 }
 // Returns ln(a / b), even if a / b is too large or too small for a float.
 pub fn log_ratio(a: F64, b: F64) -> F64 {
   ratio = a / b
-  if F64.smallest_normal() <= ratio <= F64.max_value() { ratio.ln() } else { a.ln() - b.ln() }
+  if is_in_range(ratio) { ratio.ln() } else { a.ln() - b.ln() }
 }
 
 pub fn Life.log_hazard(self, age: F64) -> F64 {
