@@ -45,38 +45,38 @@ fn Part.time_until(self, hazard: F64) -> F64 {
 pub fn Part.survival(self, time: F64) -> F64 { (-@hazard_within(time)).exp() }
 
 // A point between 0 and 1, and its weight in an average over that range.
-data Sample { share: F64, weight: F64 }
+data Node { share: F64, weight: F64 }
 
 // The tanh-sinh rule. Its points crowd toward both ends, so a function may be steep there.
-const rule: List<Sample> = tanh_sinh(24, 0.125)
+const rule: List<Node> = tanh_sinh(24, 0.125)
 
-fn tanh_sinh(side_count: Int, step: F64) -> List<Sample> {
+fn tanh_sinh(side_count: Int, step: F64) -> List<Node> {
   points = List.filled_by(2 * side_count + 1, i => {
     x = step * F64(i - side_count)
     odds = (math.pi * x.sinh()).exp()
-    Sample { share: odds / (1.0 + odds), weight: x.cosh() * odds / (1.0 + odds).powi(2) }
+    Node { share: odds / (1.0 + odds), weight: x.cosh() * odds / (1.0 + odds).powi(2) }
   })
 
   total = math.sum_of(points, point => point.weight)
-  points.map(point => Sample { ..point, weight: point.weight / total })
+  points.map(point => Node { ..point, weight: point.weight / total })
 }
 
-pub data Failure { time: F64, chance: F64 }
+pub data PossibleFailure { time: F64, chance: F64 }
 
 // Returns a few failures that stand for all those between two times. Their chances add up to that
 // of failing then, and give the mean of any function of the time that's smooth between the two.
-pub fn Part.failures(self, from: F64, to: F64) -> List<Failure> {
+pub fn Part.failures(self, from: F64, to: F64) -> List<PossibleFailure> {
   require 0.0 <= from <= to
 
   before = @hazard_within(from)
   chance_if_reached = -(before - @hazard_within(to)).expm1()
   total = (-before).exp() * chance_if_reached
-  rule.filter_map(sample => {
-    chance = total * sample.weight
-    hazard = before - (-sample.share * chance_if_reached).log1p()
+  rule.filter_map(node => {
+    chance = total * node.weight
+    hazard = before - (-node.share * chance_if_reached).log1p()
     is_possible = chance > 0.0 and hazard > 0.0  // Either may be too small for a float.
     if is_possible {
-      Failure { time: @time_until(hazard).clamp(from, to), chance }
+      PossibleFailure { time: @time_until(hazard).clamp(from, to), chance }
     } else {
       none
     }

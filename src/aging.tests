@@ -1,6 +1,8 @@
 import ./samples { life_of }
 
-fn total_chance(failures: [Failure]) -> F64 { math.sum_of(failures, failure => failure.chance) }
+fn total_chance(failures: [PossibleFailure]) -> F64 {
+  math.sum_of(failures, failure => failure.chance)
+}
 
 test "a part's chances are those of a new one, given that it reached its age" {
   shape = each(0.2, 1.0, 2.5, 50.0)

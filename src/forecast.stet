@@ -20,23 +20,24 @@ pub type Period = Positive
 pub type NoForecast = none_in_service | cannot_tell | too_extreme | period_too_long
 
 // What one policy brings. The cost is rounded as it's printed.
-pub data Estimate { demand: Demand, cost: F64? }
+pub data Budget { demand: Demand, cost: F64? }
 
-pub data Scheduled { age: F64, due_now: Int, estimate: Estimate }
+// What following the recommended schedule brings.
+pub data PlannedPolicy { age: F64, due_now: Int, budget: Budget }
 
 // What running to failure would bring under a rising Weibull fit that isn't the model in use.
 pub type IfWearing = needs(Demand) | beyond_limits
 
-pub data Figures {
+pub data Projection {
   period: Period,
   in_service: Size,
-  run_to_failure: Estimate,
-  scheduled: Scheduled?,
+  run_to_failure: Budget,
+  planned_policy: PlannedPolicy?,
   is_poor_fit: Bool,
   if_wearing: IfWearing?,
 }
 
-pub type Forecast = given(Figures) | refused(NoForecast)
+pub type Forecast = given(Projection) | refused(NoForecast)
 
 // Returns none if there's no fit. The costs have to be the ones that the analysis was given.
 pub fn of(analysis: Analysis, costs: Costs?, period: Period) -> Forecast? {
@@ -72,14 +73,14 @@ spec fn recommended_age(findings: Findings) -> F64? {
   }
 }
 
-fn work_out(fleet: Fleet, findings: Findings, costs: Costs?, period: Period) -> Figures {
+fn work_out(fleet: Fleet, findings: Findings, costs: Costs?, period: Period) -> Projection {
   // All figures are worked out for this period, and for just the parts that are running.
   claim before demand.of(_, _, length, ages) {
     length == period
       and identical(ages, fleet.records().filter_map(record => record.age_in_service()))
   }
 
-  claim before priced(_, given) { given == costs }
+  claim before budget_for(_, given) { given == costs }
 
   claim if succeeds {
     result.in_service == fleet.records().count(record => record is :running(_))
@@ -93,18 +94,20 @@ fn work_out(fleet: Fleet, findings: Findings, costs: Costs?, period: Period) -> 
   }
 
   // A schedule is shown just if it was recommended, and its figures are for that very age.
-  claim if succeeds { identical(result.scheduled?.age, recommended_age(findings)) }
-  claim if succeeds and result.scheduled is some(scheduled) {
+  claim if succeeds {
+    identical(result.planned_policy?.age, recommended_age(findings))
+  }
+
+  claim if succeeds and result.planned_policy is some(policy) {
     any demand.of(life, replace_at, _, _) returned found {
       identical(life, findings.fits.life_in_use())
         and identical(replace_at, recommended_age(findings))
-        and identical(found, scheduled.estimate.demand)
+        and identical(found, policy.budget.demand)
     }
   }
 
-  claim if succeeds and result.scheduled is some(scheduled) {
-    scheduled.due_now
-      == fleet.records().count(record => record is :running(age) and age >= scheduled.age)
+  claim if succeeds and result.planned_policy is some(policy) {
+    policy.due_now == fleet.records().count(record => record is :running(age) and age >= policy.age)
   }
 
   // No forecast is silent about a rising fit that it passed over, and no other speaks of one.
@@ -144,12 +147,12 @@ fn work_out(fleet: Fleet, findings: Findings, costs: Costs?, period: Period) -> 
   if not (min_shape <= life.shape <= max_shape) { fail NoForecast.too_extreme }
   if is_too_long(period, life, replace_at) { fail NoForecast.period_too_long }
 
-  run_to_failure = priced(demand.of(life, none, period, ages), costs)
-  scheduled = if replace_at is some(age) {
-    Scheduled {
+  run_to_failure = budget_for(demand.of(life, none, period, ages), costs)
+  planned_policy = if replace_at is some(age) {
+    PlannedPolicy {
       age,
       due_now: ages.count(present => present >= age),
-      estimate: priced(demand.of(life, age, period, ages), costs),
+      budget: budget_for(demand.of(life, age, period, ages), costs),
     }
   } else {
     none
@@ -157,7 +160,14 @@ fn work_out(fleet: Fleet, findings: Findings, costs: Costs?, period: Period) -> 
 
   is_poor_fit = findings.verdict is :poor
   if_wearing = demand_if_wearing(findings.fits, period, ages)
-  Figures { period, in_service: ages.size, run_to_failure, scheduled, is_poor_fit, if_wearing }
+  Projection {
+    period,
+    in_service: ages.size,
+    run_to_failure,
+    planned_policy,
+    is_poor_fit,
+    if_wearing,
+  }
 }
 
 fn demand_if_wearing(fits: Fits, period: Period, ages: [Age]) -> IfWearing? {
@@ -180,14 +190,14 @@ fn is_too_long(period: Period, life: Life, replace_at: F64?) -> Bool {
     or (replace_at is some(age) and period / age > max_lives * (1.0 + renewal.rounding))
 }
 
-fn priced(demand: Demand, costs: Costs?) -> Estimate {
+fn budget_for(demand: Demand, costs: Costs?) -> Budget {
   claim if succeeds {
     identical(result.demand, demand) and (result.cost is none) == (costs is none)
   }
 
   claim if fails { fails NoForecast.too_extreme }
 
-  given = costs else return Estimate { demand, cost: none }
+  given = costs else return Budget { demand, cost: none }
   cost = demand.breakdowns * given.emergency + demand.planned * given.planned
   if not is_in_range(demand.breakdowns + demand.planned) or not is_in_range(cost) {
     fail NoForecast.too_extreme
@@ -195,5 +205,5 @@ fn priced(demand: Demand, costs: Costs?) -> Estimate {
 
   rounded = figures.rounded(cost, 3, :half_up)
   if not rounded.is_finite() { fail NoForecast.too_extreme }
-  Estimate { demand, cost: rounded }
+  Budget { demand, cost: rounded }
 }

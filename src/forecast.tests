@@ -11,7 +11,7 @@ fn forecast_for(records: [Record], period: F64, costs: Costs? = usual_costs) -> 
   of(analysis.analyze(records, costs), costs, period) else panic("the records have a fit")
 }
 
-fn figures_for(records: [Record], period: F64, costs: Costs? = usual_costs) -> Figures {
+fn projection_for(records: [Record], period: F64, costs: Costs? = usual_costs) -> Projection {
   :given(found) = forecast_for(records, period, costs) else panic("the records get a forecast")
   found
 }
@@ -32,8 +32,8 @@ test "only running parts are in service, and each of them once" (smalls: List<Sm
     return
   }
 
-  found = figures_for(records, 2.0, none)
-  expect found.in_service == count and found.scheduled is none
+  found = projection_for(records, 2.0, none)
+  expect found.in_service == count and found.planned_policy is none
   if findings.fits.chosen_model() is :constant {
     expect found.run_to_failure.demand.breakdowns.is_near(F64(count) * 2.0 / life.mean(), 1e-7)
   }
@@ -42,14 +42,14 @@ test "only running parts are in service, and each of them once" (smalls: List<Sm
 test "a part is due now from the very age that's recommended, unless it was removed" {
   records = worn() + running([10.0, 37.99, 38.0, 45.0]) + removed([38.0])
   costs = Costs { planned: 1.0, emergency: 50.0 }
-  scheduled = figures_for(records, 0.001, costs).scheduled else panic("these parts wear")
-  expect scheduled.age == 38.0 and scheduled.due_now == 2
-  expect scheduled.estimate.demand.planned.is_near(2.0, 1e-12)
+  policy = projection_for(records, 0.001, costs).planned_policy else panic("these parts wear")
+  expect policy.age == 38.0 and policy.due_now == 2
+  expect policy.budget.demand.planned.is_near(2.0, 1e-12)
 }
 
 test "an age that's only an if gets no row" {
   records = failed([3000.0, 5000.0, 9000.0]) + running([4000.0, 2000.0, 7000.0, 8500.0])
-  expect figures_for(records, 100.0).scheduled is none
+  expect projection_for(records, 100.0).planned_policy is none
 }
 
 test "the first reason that applies is given" {
@@ -67,7 +67,7 @@ test "the first reason that applies is given" {
 
 test "if older parts were found dead no more often, the forecast uses constant risk" {
   // The mean life is 5 / ln(14 / 9).
-  found = figures_for(found_dead([(0.0, 5.0)]) + running([9.0]), 5.0)
+  found = projection_for(found_dead([(0.0, 5.0)]) + running([9.0]), 5.0)
   expect found.run_to_failure.demand.breakdowns.is_near((14.0 / 9.0).ln(), 1e-9)
 }
 
@@ -106,7 +106,7 @@ test "a period may be 20 median lives, or 20 replacement ages as they're written
 }
 
 test "the cost comes from the unrounded numbers, and has three digits" {
-  found = priced(
+  found = budget_for(
     Demand { breakdowns: 0.349, planned: 15.94, spares: 17 },
     Costs { planned: 800.0, emergency: 5000.0 },
   )
@@ -117,6 +117,6 @@ test "the cost comes from the unrounded numbers, and has three digits" {
 test "a cost that a float can't hold is too extreme" {
   (breakdowns, emergency) = each((2.0, 1e308), (1.797, 1e308), (1e-10, 1e-300), (1e-320, 1e300))
   demand = Demand { breakdowns, planned: 0.0, spares: 0 }
-  expect priced(demand, Costs { planned: 1.0, emergency }) fails NoForecast.too_extreme
-  expect priced(demand, none) == Estimate { demand, cost: none }
+  expect budget_for(demand, Costs { planned: 1.0, emergency }) fails NoForecast.too_extreme
+  expect budget_for(demand, none) == Budget { demand, cost: none }
 }

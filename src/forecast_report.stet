@@ -1,6 +1,6 @@
 // Words the forecast, as a section that follows the report.
 import unicode
-import ./forecast { Estimate, Figures, Forecast, IfWearing, NoForecast }
+import ./forecast { Budget, Forecast, IfWearing, NoForecast, Projection }
 import ./report
 
 // It starts with the blank line that sets it apart from the report.
@@ -18,13 +18,13 @@ table obstacle(reason: NoForecast) -> Str {
   :period_too_long => "try a shorter period"
 }
 
-fn forecast_text(shown: Figures) -> Text {
+fn forecast_text(shown: Projection) -> Text {
   var text = "Forecast for a period of {shown.period}\n"
   text.add("Parts in service: {shown.in_service.with_commas()}\n")
   text.add(forecast_table(shown))
-  if shown.scheduled is some(scheduled) {
-    text.add("Parts due now: {scheduled.due_now.with_commas()}\n")
-    if scheduled.estimate.cost is some(cost)
+  if shown.planned_policy is some(policy) {
+    text.add("Parts due now: {policy.due_now.with_commas()}\n")
+    if policy.budget.cost is some(cost)
         and shown.run_to_failure.cost is some(waiting)
         and cost > waiting {
       text.add("The schedule costs more in this period, but less in the long run.\n")
@@ -48,20 +48,20 @@ fn wear_line(wearing: IfWearing) -> Text {
 
 fn tenths(count: F64) -> Text { count.round_to(1).to_fixed(1) }
 
-fn forecast_table(shown: Figures) -> Text {
+fn forecast_table(shown: Projection) -> Text {
   var header: List<Text> = ["Policy", "Breakdowns", "Planned", "Spares"]
   if shown.run_to_failure.cost is not none { header.push("Cost") }
 
   var rows: List<List<Text>> = [header, policy_row("Run to failure", shown.run_to_failure)]
-  if shown.scheduled is some(scheduled) {
-    rows.push(policy_row("Replace at {scheduled.age}", scheduled.estimate))
+  if shown.planned_policy is some(policy) {
+    rows.push(policy_row("Replace at {policy.age}", policy.budget))
   }
 
   unicode.format_table(rows, [:left, :right, :right, :right, :right])
 }
 
-fn policy_row(policy: Str, expected: Estimate) -> List<Text> {
-  demand = expected.demand
+fn policy_row(policy: Str, budget: Budget) -> List<Text> {
+  demand = budget.demand
   var row: List<Text> = [
     policy,
     tenths(demand.breakdowns),
@@ -69,6 +69,6 @@ fn policy_row(policy: Str, expected: Estimate) -> List<Text> {
     "{demand.spares}",
   ]
 
-  if expected.cost is some(cost) { row.push("{cost}") }
+  if budget.cost is some(cost) { row.push("{cost}") }
   row
 }

@@ -1,7 +1,7 @@
 import ./analysis { Analysis }
 import ./demand { Demand }
 import ./fitting
-import ./forecast { Period, Scheduled }
+import ./forecast { Period, PlannedPolicy }
 import ./pricing { Costs }
 import ./records { Record }
 import ./report { report_on }
@@ -15,11 +15,11 @@ fn forecast_on(records: [Record], period: F64, costs: Costs?) -> Text {
 test "the schedule is said to cost more only if its printed cost is higher" {
   (cost, is_higher) = each((13_100.0, false), (13_200.0, false), (13_300.0, true))
   demand = Demand { breakdowns: 1234.56, planned: 0.04, spares: 1300 }
-  text = forecast_text(Figures {
+  text = forecast_text(Projection {
     period: 0.5,
     in_service: 20_000,
-    run_to_failure: Estimate { demand, cost: 13_200.0 },
-    scheduled: Scheduled { age: 41.1, due_now: 1500, estimate: Estimate { demand, cost } },
+    run_to_failure: Budget { demand, cost: 13_200.0 },
+    planned_policy: PlannedPolicy { age: 41.1, due_now: 1500, budget: Budget { demand, cost } },
     is_poor_fit: true,
     if_wearing: none,
   })

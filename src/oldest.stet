@@ -13,7 +13,7 @@ import ./weibull { Life }
 const evidence_needed = 15.136705226623606
 
 // A failure came between these two hazards, which are equal if its age is known.
-data Failure { earliest: F64, latest: F64 }
+data FailureBounds { earliest: F64, latest: F64 }
 
 pub fn contradict(fleet: Fleet, life: Life) -> Bool {
   // Each cut is given each part's time at work once, and the right number of failures.
@@ -24,9 +24,9 @@ pub fn contradict(fleet: Fleet, life: Life) -> Bool {
 
   reached = fleet.ages_reached().map(age => life.hazard(age)).sorted_by(hazard => -hazard)
   exact = fleet.failed.map(age => life.hazard(age))
-  failures = exact.map(hazard => Failure { earliest: hazard, latest: hazard })
+  failures = exact.map(hazard => FailureBounds { earliest: hazard, latest: hazard })
     + fleet.found_dead.map(window => {
-      Failure { earliest: life.hazard(window.last_ok), latest: life.hazard(window.found) }
+      FailureBounds { earliest: life.hazard(window.last_ok), latest: life.hazard(window.found) }
     })
 
   var older_count = 2
@@ -40,7 +40,7 @@ pub fn contradict(fleet: Fleet, life: Life) -> Bool {
 
 // The evidence that risk beyond the cut isn't as fitted. A window gets the benefit of the doubt,
 // since one that stands for a roughly known age may end later than the part could have failed.
-fn evidence_beyond(cut: F64, reached: [F64], failures: [Failure]) -> F64 {
+fn evidence_beyond(cut: F64, reached: [F64], failures: [FailureBounds]) -> F64 {
   possible = failures.filter(failure => failure.latest > cut)
   least_due = math.sum_of(reached, hazard => max(hazard - cut, 0.0))
   if F64(possible.size) < least_due { return surprise(possible.size, least_due) }

@@ -37,12 +37,16 @@ test "it takes two failures just past all the other parts" {
 }
 
 test "a window across the cut may be a failure beyond it, but isn't sure to be" {
-  across = Failure { earliest: 0.5, latest: 1.25 }
+  across = FailureBounds { earliest: 0.5, latest: 1.25 }
   expect evidence_beyond(1.0, [9.0, 0.5], []) == 16.0
   expect evidence_beyond(1.0, [9.0, 0.5], [across]).is_near(14.0 - 2.0 * 8.0.ln(), 1e-12)
 
   // Two failures are certain, where at most 0.75 were due.
-  failures = [Failure { earliest: 1.25, latest: 1.25 }, Failure { ..across, earliest: 1.0 }, across]
+  failures = [
+    FailureBounds { earliest: 1.25, latest: 1.25 },
+    FailureBounds { ..across, earliest: 1.0 },
+    across,
+  ]
   expect evidence_beyond(1.0, [1.25, 1.0, 0.5], failures)
     .is_near(4.0 * (2.0 / 0.75).ln() - 2.5, 1e-12)
 }
