@@ -1,11 +1,14 @@
 # Part Lifetime Estimator
-Fits lifetimes to failed and still-running parts, checks the fit against what was observed, and
-says whether replacing parts on a schedule would cost less than waiting for breakdowns. It can also
-forecast the next period's breakdowns, spares and cost.
+This command tells a maintenance planner whether replacing parts on a schedule would cost less than
+waiting for breakdowns. You give it the ages of parts that failed, were found dead or are still
+running. It fits lifetimes to them, checks the fit against what was observed, and recommends a
+replacement age or running to failure. It can also forecast the next period's breakdowns, spares
+and cost.
 
 ## Running it
-Building needs a C compiler, since the program calls the GNU C library's `expm1`, `log1p` and
-`tgamma`, in a sandbox. Keep the files in out/ together.
+Building needs Stet and a C compiler, since the program calls the GNU C library's `expm1`, `log1p`
+and `tgamma`, in a sandbox. From the project's top folder, these commands build it and run it on the
+records of 40 pumps. If you move the program, keep the files in out/ together.
 
     stet release -o out/lifetime
     out/lifetime examples/pumps.csv --planned 1200 --emergency 7500
@@ -184,90 +187,40 @@ With no fit, there's no such section. Otherwise the first of these that applies 
    figure is worked out then, so none is found to be out of range.
 
 ## How sure it is
-The proofs are about which records and which model go where, and about the decisions. None of them
-says that a calculated number is right. So "worked out from" below means only that the calculation
-is given those inputs.
+The rules for counting your records and choosing the advice are proved, so they hold for every
+input. **No calculated figure is proved to be right.** Those are only tested.
 
 ### Proved
-- **Reading.** If a file is accepted, each of its rows has become one record, of the kind that its
-  status names and with the ages in its cells. Each cell is taken from the only column that has that
-  name. Only a row whose cells are all blank is skipped, before the header or after it.
-- **Counting.** Each record is counted once, as its own kind and with its own ages, and a running
-  or removed part is never in the failure count.
-- **What the statistics are given.** The fits get each failure once and each part's time at work
-  once, and a running or removed part only as time at work. The fit check gets each part's time at
-  work once, and the right number of failures. The observed curve gets one entry for each record,
-  marked as a survivor just if that part is running or removed.
-- **No fit.** If no part has failed, there's no fit and no recommendation. "No part has failed",
-  "no part was ever seen working" and "no part outlived a failure" are given as reasons only
-  when the records bear them out.
-- **The model in use** is Weibull just when there's such a fit and its evidence is over 3.84. The
-  fit check, the advice and the cost of running to failure are all worked out from that model, and
-  from the costs that you gave.
-- **A schedule** is recommended only if the Weibull model is in use, its shape is above 1, a planned
-  replacement costs less than a breakdown, and the calculated saving is at least 0.1%. Its figures
-  are worked out from the very age that it names. Without `--service-every`, if the search for the
-  best age finds one that saves that much, that age is recommended.
-- **With `--service-every`,** a schedule or an "if" is given only if there would be one without the
-  option, and only if it still saves 0.1% at its new age. Two services are worked out from the old
-  age and the time between services. If either is priced and saves 0.1%, there's a schedule, and if
-  both are, the later is used just when it saves 0.1 of a point more. The services are given as the
-  reason just when they took away a schedule or an "if". Finding those two services is only tested.
-- **No advice.** If no part outlived a failure and a planned replacement costs less than a
-  breakdown, neither a schedule nor running to failure is recommended. That's the only case in which
-  the result is that the records can't measure how risk changes.
-- **The "if" figures** are given only when constant risk is used and the advice is to run to
-  failure. They're then given just when a Weibull fit, with a shape above 1, would have given a
-  schedule. They're for that very schedule, and always include its extra cost, which is worked out
-  from the same age, the constant-risk fit and your costs.
-- **Each caution** is attached just when it's called for. The one about an untried age is attached
-  just when no part of any kind, including a running one, is known to have reached that age.
-- **The parts in a forecast** are just the running ones. Each policy's totals are made from groups
-  that hold each of those parts once, and no other. The counts of parts in service and due now are
-  right.
-- **A forecast's table** is worked out from the model in use, your period and your costs. It has a
-  schedule just when one was recommended, and for that very age. It's marked as resting on a poor
-  fit just when the fit check says so.
-- **A hint of wear** gives a forecast either the Weibull fit's figures or the caution, just when
-  constant risk is used and that fit's shape is above 1. The figures are worked out from that fit,
-  for running the same parts to failure over the same period. That the caution is given only beyond
-  the limits is only tested.
-- **No forecast.** There are no figures without a fit, or if the shape in use is below 0.2 or
-  above 50. With a fit, the first two of [the reasons for no forecast](#the-forecast) are given just
-  when they apply, in that order.
-- **The output.** A run that exits with 0, other than for help, has printed just the report that was
-  written from that analysis of its input, and then any forecast's section. The period is given to
-  neither the analysis nor that report.
+- Once an accepted file has been split into rows, each row below the header that isn't blank is
+  counted exactly once, with its own status and ages. A running or removed part is never counted as
+  a failure.
+- If no part has failed, there's no fit, no advice and no forecast.
+- The Weibull model is used just when its calculated evidence passes the threshold of about 3.84.
+  The fit check, the advice and the forecast's table are all given the model in use.
+- A schedule is recommended only if that model's risk rises with age, a planned replacement costs
+  less than a breakdown, and the saving calculated for the age that it names is at least 0.1%. Even
+  an "if" age comes only from a fit whose risk rises.
+- If no part outlived a failure and a planned replacement is the cheaper kind, neither a schedule
+  nor running to failure is recommended.
+- A forecast is given each running part once, and no other. It includes a schedule just when one was
+  recommended, and for the same age. The period plays no part in the rest of the report.
 
 ### Checked on every run
-A recommended schedule's cost is no higher than that of running to failure, and its saving is the
-gap between those two, to one part in a million. The saving isn't compared if a cost is beyond a
-float's range. If the check ever failed, the program would stop without a report.
+A recommended schedule's calculated cost is no higher than that of running to failure. Its saving
+also matches the gap between the two, unless a cost is too extreme to compare. If either check
+failed, the program would stop without a report.
 
 ### Only tested
-- **Opening the file, and finding its rows.** The proofs start from the rows that Stet's CSV library
-  gives. That every valid file is accepted, and gets a report, is also only tested, and so is
-  refusing a cell that hides a record.
-- **The ages at which the fit check and the observed curve place each failure,** and that the
-  statistics make the right use of what they're given.
-- **All of the numbers,** so also that a fit is the likeliest, that a replacement age is the
-  cheapest, and how wide each found-dead window is taken to be. The fits and the observed curve are
-  compared with published results and with plain formulas, the fit check with simulated fleets and
-  its bands with a plain version, the advice with a plain search, and the extra cost with a plain
-  sum.
-- **That the two services are the ones around the best age.** One step is proved: the division that
-  picks them. The code that gives it your numbers and turns its answers into ages isn't, even if
-  your numbers are whole.
-- **The forecast's figures,** so also that each group is weighted by its size, and that a period
-  brings a forecast at all. They're compared with Poisson's formula, a published series, simulated
-  periods, a finer calculation, and following and adding up the parts one at a time.
-- **The other refusals:** that ages are too far apart, that older parts were found dead no more
-  often, that no schedule is worth searching for, that the best age is out of range, that a service
-  is too late to be worth pricing, and a forecast's last two reasons.
-- **The report's words and figures,** so also that both "if" lines are printed. The proofs stop at
-  the results that it's written from.
+- The figures are compared with published results, simpler calculations and simulated fleets. So
+  only tests show that a fit is the likeliest, that the fit check's verdict is sound, that a
+  replacement age is the cheapest, and that a forecast adds up.
+- Finding the two services around the best age is only tested. So is deciding that no schedule would
+  save enough, that the records are too extreme, or that a period is too long.
+- Opening the file, splitting it into rows and noticing ditto marks are only tested, as is printing
+  the results in the report's words.
 
-Nothing is proved about the C library.
+Anything else that isn't listed as proved rests on tests too, including the C library. To run the
+proofs and the tests, use `stet prove --thorough` and `stet test --thorough --scripts`.
 
 ## Limits
 - **A false POOR can come more often than one time in 20.** That figure is rough with few failures:
