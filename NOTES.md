@@ -71,5 +71,5 @@ These are the ones that neither SPEC.md nor README.md gives.
 
 ### Printing
 - The first line counts removed parts only if there are some.
-- Counts of parts have commas, except in the forecast's table.
+- The first line's counts have commas, as do the parts in service and due now. No other figure does.
 - An estimate beyond a float's range is shown as "over 1e308" or "under 1e-307".

@@ -66,7 +66,7 @@ and commas. One bad row refuses the whole file.
 |-|-|
 | `failed` | It failed at `age`. |
 | `running` | It's in service, and working at `age`. |
-| `removed` | It was taken out at `age`, while it worked. The fits treat it just as `running`. |
+| `removed` | It was taken out at `age`, while it worked. Only the counts and the forecast tell it from `running`. |
 | `found_dead` | It was working at `last_ok` (0 if it was never inspected), and dead by `age`. |
 
 If a failure's age is only roughly known, such as to the year, enter it as `found_dead`.
@@ -219,8 +219,8 @@ failed, the program would stop without a report.
 - Opening the file, splitting it into rows and noticing ditto marks are only tested, as is printing
   the results in the report's words.
 
-Anything else that isn't listed as proved rests on tests too, including the C library. To run the
-proofs and the tests, use `stet prove --thorough` and `stet test --thorough --scripts`.
+Nothing is proved about the C library. A programmer can list every claim, including the finer ones,
+with `stet prove --list-claims`, and run the tests with `stet test --thorough --scripts`.
 
 ## Limits
 - **A false POOR can come more often than one time in 20.** That figure is rough with few failures:
