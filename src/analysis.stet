@@ -146,13 +146,14 @@ fn decide(
 spec fn Analysis.is_worked_out_from(self, costs: Costs?, service_every: Interval?) -> Bool {
   match @outcome {
     :unfitted(reason) => fitting.fit(@fleet) failed reason
-    :fitted(Findings { fits, curve, verdict, widest_gap, conclusion }) => fitting.fit(
-      @fleet
-    ) returned fits
-      and observed.curve(@fleet) returned curve
-      and misfit.judge(@fleet, fits.life_in_use()) returned verdict
-      and gap.widest(curve, fits.life_in_use()) returned widest_gap
-      and conclude(@fleet, fits, verdict, costs, service_every) returned conclusion
+    :fitted(findings) => {
+      Findings { fits, curve, verdict, widest_gap, conclusion } = findings
+      fitting.fit(@fleet) returned fits
+        and observed.curve(@fleet) returned curve
+        and misfit.judge(@fleet, fits.life_in_use()) returned verdict
+        and gap.widest(curve, fits.life_in_use()) returned widest_gap
+        and conclude(@fleet, fits, verdict, costs, service_every) returned conclusion
+    }
   }
 }
 
